@@ -1,0 +1,128 @@
+// What the binder wants bound: how many pages there are, and where blanks may go among them.
+import ./counts { Count, parse_count }
+
+pub type Place = front | after(page: Count) | back
+
+// Every place is a gap after some page. The front is after page 0.
+pub fn Place.after_page(self, page_count: Int) -> Int {
+  match self {
+    :front => 0
+    :after(page) => page
+    :back => page_count
+  }
+}
+
+// The binder's permission to put blanks in one place. With no maximum, any number may go there.
+pub data Allowance { place: Place, maximum: Count? = none }
+
+pub Allowance is Shown {
+  fn text(self) -> Text {
+    place: Text = match @place {
+      :front => "front"
+      :after(page) => "after-{page}"
+      :back => "back"
+    }
+
+    if @maximum is some(maximum) { "{place}:{maximum}" } else { place }
+  }
+}
+
+// `maximums` indexes the allowances by the page that each comes after.
+pub type Book {
+  pub readonly page_count: Count,
+  pub readonly allowances: List<Allowance>,
+  maximums: Map<Int, Count?>,
+}
+  claim is_index_of(@maximums, @allowances, @page_count)
+
+spec fn is_index_of(
+  maximums: Map<Int, Count?>,
+  allowances: [Allowance],
+  page_count: Count,
+) -> Bool {
+  (every allowance in allowances {
+    maximums.get(allowance.place.after_page(page_count)) == some(allowance.maximum)
+  })
+    and (every page, _ in maximums {
+      any allowance in allowances { allowance.place.after_page(page_count) == page }
+    })
+}
+
+pub Book is Equal
+
+pub type BookError = unreadable_allowance | no_such_page(Allowance) | repeated_place(Allowance)
+
+pub BookError is Shown {
+  fn text(self) -> Text {
+    match self {
+      :unreadable_allowance => "expected places for blanks, such as front:2,after-12,back, or none"
+      :no_such_page(allowance) => "blanks can't go {allowance}, as the book has no such page"
+      :repeated_place(allowance) => "{allowance} names a place for blanks that's already listed"
+    }
+  }
+}
+
+pub fn Book.new(page_count: Count, allowances: [Allowance]) -> Book {
+  claim if succeeds {
+    result.page_count == page_count and result.allowances == allowances
+  }
+
+  var maximums = Map<Int, Count?>()
+  for index, allowance in allowances {
+    invariant is_index_of(maximums, allowances[..index], page_count)
+
+    page = allowance.place.after_page(page_count)
+    if page > page_count { fail BookError.no_such_page(allowance) }
+
+    // Two maximums for one place could mean their sum or either one, so neither is guessed.
+    if maximums.has(page) { fail BookError.repeated_place(allowance) }
+    maximums[page] = allowance.maximum
+  }
+
+  Book { page_count, allowances, maximums }
+}
+
+// Whether the binder allows this many blanks in a row, straight after that page.
+pub spec fn Book.permits(self, blanks: Int, after_page: Int) -> Bool {
+  any allowance in @allowances {
+    allowance.place.after_page(@page_count) == after_page
+      and if allowance.maximum is some(maximum) { blanks <= maximum }
+  }
+}
+
+pub fn Book.allows_blanks(self, blanks: Count, after_page: Int) -> Bool {
+  claim result == @permits(blanks, after_page)
+
+  match @maximums.get(after_page) {
+    some(some(maximum)) => blanks <= maximum
+    some(none) => true
+    none => false
+  }
+}
+
+// Reads a list such as "front:2,after-12,back", or "none".
+pub fn parse_allowances(text: Str) -> List<Allowance> {
+  var allowances = List<Allowance>()
+  if text == "none" { return allowances }
+  for word in text.split(',') {
+    allowances.push(parse_allowance(word.trim()) else fail BookError.unreadable_allowance)
+  }
+
+  allowances
+}
+
+fn parse_allowance(text: Str) -> Allowance? {
+  (name, digits) = text.cut(':')
+  place: Place = match name {
+    "front" => :front
+    "back" => :back
+    else => :after(try parse_count(try name.strip_prefix("after-")))
+  }
+
+  maximum = digits else return Allowance { place }
+  Allowance { place, maximum: try parse_count(maximum) }
+}
+
+pub fn format_allowances(allowances: [Allowance]) -> Text {
+  if allowances.is_empty() { "none" } else { allowances.map(each => "{each}").join(",") }
+}
