@@ -1,0 +1,43 @@
+// A plan says what's printed on each flat sheet. It's plain data that anyone may build or edit, so
+// holding one says nothing about whether it's right.
+import ./books { Book }
+import ./counts { Count }
+import ./schemes { Scheme }
+
+// How far a page is turned clockwise. The arrow points at its head.
+pub table Rotation | degrees: Int | arrow: Str {
+  upright          | 0            | "^"
+  head_right       | 90           | ">"
+  upside_down      | 180          | "v"
+  head_left        | 270          | "<"
+}
+
+pub type Slot = blank | page(number: Count, rotation: Rotation)
+
+pub type Side = front | back
+
+// One side of a sheet as you look at it: rows from the top, each with its slots from the left.
+pub type Grid = List<List<Slot>>
+
+// To see the back, turn the sheet over from left to right, so that its top edge stays at the top.
+pub data Sheet { front: Grid, back: Grid }
+
+pub fn Sheet.side(self, side: Side) -> edit Grid {
+  match side {
+    :front => @front
+    :back => @back
+  }
+}
+
+// The sheets are listed from the outermost to the innermost.
+pub data Signature { scheme: Scheme, sheets: List<Sheet> }
+
+// The signatures are listed from the front of the book to the back.
+pub data Plan { book: Book, signatures: List<Signature> }
+
+// Where a slot is. Everything counts from 1, and sheets are numbered through the whole book.
+pub data Position { signature: Int, sheet: Int, side: Side, row: Int, column: Int }
+
+pub Position is Shown {
+  fn text(self) -> Text { "sheet {@sheet} {@side.name}, row {@row}, column {@column}" }
+}
