@@ -1,0 +1,65 @@
+import ./counts { Count }
+import ./plans { Side, Signature, Slot }
+import ./samples { folio, octavo }
+import ./schemes { Scheme }
+
+fn verify_book(page_count: Count, blanks: Str, signatures: [Signature]) -> Verified {
+  verify(Plan { book: Book(page_count, books.parse_allowances(blanks)), signatures })
+}
+
+// Numbers an octavo's slots from 0 to 15.
+fn Signature.slot(self, index: Int) -> edit Slot {
+  @sheets[0].side(Side.all[index / 8])[index / 4 % 2][index % 4]
+}
+
+test "a thick and a thin signature make one book" {
+  expect verify_book(19, "back", [octavo(), folio(17, 18, 19, 0)]).faces.size == 20
+}
+
+test "swapping any two pages is rejected" {
+  first = each(0..15)
+  second = each(first + 1..16)
+  original = octavo()
+  var edited = octavo()
+  edited.slot(first) = original.slot(second)
+  edited.slot(second) = original.slot(first)
+  expect verify_book(16, "none", [edited]) fails Misprint.misordered(_, _, _)
+}
+
+test "turning any page is rejected" {
+  var edited = octavo()
+  edit slot = edited.slot(each(0..16))
+  :page(number, rotation) = slot else panic("the octavo has no blanks")
+  slot = :page(number, Rotation.all[(Int(rotation) + each(1..4)) % 4])
+  expect verify_book(16, "none", [edited]) fails Misprint.turned(_, _, _)
+}
+
+test "the right sheet with the wrong folds is rejected" {
+  folds = each("left,top,left", "right,bottom,left", "right,top,right", "right-under,top,left")
+  edited = Signature { ..octavo(), scheme: Scheme.parse("16={folds}") }
+  expect verify_book(16, "none", [edited]) fails Misprint.misordered(_, _, _)
+}
+
+test "signatures that are gathered out of order are rejected" {
+  expect verify_book(20, "none", [folio(17, 18, 19, 20), octavo()]) fails Misprint.misordered(
+    _,
+    17,
+    1,
+  )
+}
+
+test "a page that's repeated, missing or extra is rejected" {
+  expect verify_book(3, "back", [folio(1, 2, 2, 3)]) fails Misprint.misordered(_, 2, 3)
+  expect verify_book(3, "back", [folio(1, 2, 3, 3)]) fails Misprint.past_the_end(_, 3)
+  expect verify_book(3, "back", [folio(1, 2, 3, 4)]) fails Misprint.past_the_end(_, 4)
+  expect verify_book(5, "back", [folio(1, 2, 3, 4)]) fails Misprint.missing(5)
+  expect verify_book(4, "after-3", [folio(1, 2, 3, 0)]) fails Misprint.missing(4)
+  expect verify_book(1, "front,back", []) fails Misprint.missing(1)
+}
+
+test "blanks pass only where they're allowed, and up to each maximum" {
+  expect verify_book(2, "front:1,after-1:1", [folio(0, 1, 0, 2)]).faces.size == 4
+  expect verify_book(2, "back", [folio(0, 1, 2, 0)]) fails Misprint.forbidden_blank(_, 0)
+  expect verify_book(2, "front,back", [folio(1, 0, 2, 0)]) fails Misprint.forbidden_blank(_, 1)
+  expect verify_book(2, "back:1", [folio(1, 2, 0, 0)]) fails Misprint.forbidden_blank(_, 2)
+}
