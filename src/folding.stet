@@ -47,16 +47,15 @@ fn fold_strip(strip: [Pile], fold: Fold) -> List<Pile> {
 // Folds the start of a strip onto the rest. The piles nearest the crease meet each other.
 fn fold_start(strip: [Pile], fold: Fold) -> List<Pile> {
   width: Int = fold.width else (strip.size / 2)
-  var rest = copy strip[width..]
-  for distance in 0..width {
+  List.filled_by(strip.size - width, distance => {
+    staying = strip[width + distance]
+    if distance >= width { return staying }
     flap = turned_over(strip[width - 1 - distance], fold)
-    rest[distance] = match fold.direction {
-      :over => flap + rest[distance]
-      :under => rest[distance] + flap
+    match fold.direction {
+      :over => flap + staying
+      :under => staying + flap
     }
-  }
-
-  rest
+  })
 }
 
 fn turned_over(pile: [Layer], fold: Fold) -> Pile {
