@@ -1,6 +1,7 @@
-// Sheets that are laid out by hand, for the tests of several modules.
+// Sheets and schemes for the tests of several modules.
+import sim
 import ./plans { Rotation, Sheet, Signature, Slot }
-import ./schemes { Scheme }
+import ./schemes { Direction, Edge, Fold, Scheme }
 
 // A row of pages that are all turned the same way. A 0 is a blank.
 pub fn row_of(numbers: [Int], rotation: Rotation = :upright) -> List<Slot> {
@@ -21,4 +22,27 @@ pub fn octavo() -> Signature {
   }
 
   Signature { scheme: Scheme.parse("16=right,top,left"), sheets: [sheet] }
+}
+
+// Draws any scheme of up to six folds and three sheets. It's built from the spine outward, so that
+// each fold's width can be one that's possible.
+pub fn any_scheme() -> Scheme {
+  spine = sim.one_of(Edge.all)
+  var folds: List<Fold> = [Fold { edge: spine, direction: sim.one_of(Direction.all) }]
+  var pairs_across = 1, leaves_along = 1
+  for _ in 0..Sim.below(6) {
+    edge = sim.one_of(Edge.all)
+    is_parallel = edge.is_vertical() == spine.is_vertical()
+    edit span = if is_parallel { pairs_across } else { leaves_along }
+    var fold = Fold { edge, direction: sim.one_of(Direction.all) }
+    moved = 1 + Sim.below(span)
+    if moved < span or Sim.below(2) == 0 {
+      fold.width = if is_parallel { 2 * moved } else { moved }
+    }
+
+    span += moved
+    folds.insert(0, fold)
+  }
+
+  Scheme(4 * pairs_across * leaves_along * (1 + Sim.below(3)), folds)
 }
