@@ -1,5 +1,6 @@
-// Sheets and schemes for the tests of several modules.
+// Books, sheets and schemes for the tests of several modules.
 import sim
+import ./books { Book }
 import ./plans { Rotation, Sheet, Signature, Slot }
 import ./schemes { Direction, Edge, Fold, Scheme }
 
@@ -45,4 +46,21 @@ pub fn any_scheme() -> Scheme {
   }
 
   Scheme(4 * pairs_across * leaves_along * (1 + Sim.below(3)), folds)
+}
+
+pub fn book_of(page_count: Int, blanks: Str) -> Book {
+  Book(page_count, books.parse_allowances(blanks))
+}
+
+// Draws a book that may have blanks at its front and in its text, and any number at its back.
+pub fn any_book() -> Book {
+  page_count = 2 + Sim.below(150)
+  front = sim.one_of(["", "front,", "front:1,", "front:4,"])
+  middle = "after-{1 + Sim.below(page_count - 1)}:{1 + Sim.below(3)},".repeat(Sim.below(2))
+  book_of(page_count, "{front}{middle}back")
+}
+
+// Draws up to three schemes, of different sizes.
+pub fn any_schemes() -> List<Scheme> {
+  Map.of(List.filled_by(3, _ => any_scheme()), scheme => (scheme.size, scheme)).values()
 }
