@@ -4,6 +4,7 @@ import io
 import system
 import ./books { Book }
 import ./counts { Count, parse_count }
+import ./listing
 import ./plan_text
 import ./planner
 import ./plans { Plan }
@@ -20,10 +21,12 @@ data PlanOptions {
   schemes: List<Text>,    // a signature's size and its folds, such as 16=right,top,left
   blanks: Text = "back",  // where blanks may go, such as front:2,after-12,back, or none
   sequence: Text?,        // each signature's size, such as 16,8,16 (default: least waste)
+  list: Bool,             // print a line for each page, in place of the sheets
 }
 
 data CheckOptions {
   file: cli.FileOrDash,  // the plan, or - for standard input
+  list: Bool,            // print a line for each page, in place of the summary
 }
 
 Command is cli.Cli
@@ -86,8 +89,14 @@ fn summary(verified: Verified) -> Text {
 
 fn run(command: Command) {
   output = match command {
-    :plan(options) => plan_text.write(make_plan(options).plan)
-    :check(options) => summary(check_plan(options.file))
+    :plan(options) => {
+      verified = make_plan(options)
+      if options.list { listing.write(verified) } else { plan_text.write(verified.plan) }
+    }
+    :check(options) => {
+      verified = check_plan(options.file)
+      if options.list { listing.write(verified) } else { summary(verified) }
+    }
   }
 
   io.with_stdout(add => add(output)) catch e {

@@ -91,3 +91,11 @@ test "a request that can't be met prints no plan" with scenarios {
       == failure(2, "--sequence: expected sizes, such as 16,8,16")
   })
 }
+
+test "a new plan and a saved one list the same pages" with scenarios {
+  with_tool(() => {
+    listed = run_command("plan 11 -s 8=top,left -s 4=left --list")
+    expect listed.stdout.lines()[4].words().list() == ["4", "1", "1", "front", "1", "2", "180"]
+    expect run_command("check - --list", input: mixed_plan) == listed
+  })
+}
