@@ -36,6 +36,10 @@ pub fn verify(plan: Plan) -> Verified {
     result.plan == plan and result.faces == bindery.bind(plan.signatures)
   }
 
+  claim if fails Misprint(_) {
+    not reads_correctly(plan.book, bindery.bind(plan.signatures))
+  }
+
   faces = bindery.bind(plan.signatures)
   proofread(plan.book, faces)
   Verified { plan, faces }
