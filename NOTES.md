@@ -14,3 +14,16 @@
 5. No leaf falls out when I trim the book.
 6. I'm never handed a plan that hasn't passed the folding simulation, and a plan that I edit is held to the same check.
 7. A plan that would make a correct book isn't refused.
+
+## Other rules
+- Books are bound on the left. If the last fold is `top` or `bottom`, the pages are printed sideways on the sheet, and come out upright.
+- A signature's sheets are folded one by one and then nested, not stacked and folded together.
+- A signature is sewn through its last fold, and every other crease is trimmed off. So a gatefold is refused, and every size is a multiple of 4.
+- A request gives each size one sequence of folds. An edited plan may fold two signatures of one size differently.
+- Among mixes that are equally good, thicker signatures win, and they come first in the book.
+- Pairs of blanks fill the allowed places in the order that they're listed. Single blanks that are left over go as late in the book as they can.
+- A place for blanks can be listed only once, and after the last page is the same place as the back.
+- In a plan's text, signatures and sheets are numbered in order from 1 through the whole book, and a sheet's front comes before its back. `#` starts a comment, and spacing doesn't matter.
+- Rows and columns count from 1 at the top left of the side that you're looking at.
+- A rejection names one mistake: a sheet of the wrong shape if there is one, or else the first that a reader would meet.
+- Only memory limits a book's size, at about 120 MB for a million pages in octavos. The command exits with 102 if it runs out.
