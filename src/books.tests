@@ -1,4 +1,4 @@
-fn book_of(page_count: Count, blanks: Str) -> Book { Book(page_count, parse_allowances(blanks)) }
+import ./samples { book_of }
 
 test "blanks are allowed only in the listed places, up to each one's maximum" {
   book = book_of(20, "front:2, after-12:1, back")

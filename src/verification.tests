@@ -1,10 +1,10 @@
 import ./counts { Count }
 import ./plans { Side, Signature, Slot }
-import ./samples { folio, octavo }
+import ./samples { book_of, folio, octavo }
 import ./schemes { Scheme }
 
 fn verify_book(page_count: Count, blanks: Str, signatures: [Signature]) -> Verified {
-  verify(Plan { book: Book(page_count, books.parse_allowances(blanks)), signatures })
+  verify(Plan { book: book_of(page_count, blanks), signatures })
 }
 
 // Numbers an octavo's slots from 0 to 15.
