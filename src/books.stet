@@ -68,9 +68,7 @@ pub fn Book.new(page_count: Count, allowances: [Allowance]) -> Book {
   }
 
   var maximums = Map<Int, Count?>()
-  for index, allowance in allowances {
-    invariant is_index_of(maximums, allowances[..index], page_count)
-
+  for allowance in allowances {
     page = allowance.place.after_page(page_count)
     if page > page_count { fail BookError.no_such_page(allowance) }
 

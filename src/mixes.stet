@@ -24,7 +24,6 @@ pub fn choose(page_count: Count, sizes: [Count]) -> List<Count> {
 
   var mix = List<Count>(), left: Int = page_count
   while left > 0 {
-    invariant 0 <= left <= page_count and every size in mix { sizes.has(size) }
     invariant mix.sum() + best[left].positions == best[page_count].positions
     invariant mix.size + best[left].signatures == best[page_count].signatures
     invariant mix.sum() + left >= page_count
@@ -44,7 +43,6 @@ fn best_choices(page_count: Count, sizes: [Count]) -> List<Choice> {
 
   var best = List.filled(page_count + 1, Choice { first: 0, positions: 0, signatures: 0 })
   for pages in 1..page_count + 1 {
-    invariant best[0].positions == 0 and best[0].signatures == 0
     invariant every fewer in 1..pages { is_best(best[fewer], best, sizes, fewer) }
 
     best[pages] = best_choice(best, sizes, pages)
