@@ -99,7 +99,7 @@ fn run(command: Command) {
     }
   }
 
-  io.with_stdout(add => add(output)) catch e {
+  io.write_stdout(output) catch e {
     fail Failure { cause: :output_lost, message: "the output is incomplete: {e}" }
   }
 }

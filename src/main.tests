@@ -1,5 +1,5 @@
 // These tests run the real main on a simulated machine.
-import server/scenarios { CommandResult, run_command, write_file }
+import server/scenarios { CommandResult, run_command, start_command, write_file }
 
 fn with_tool(scene: fn()) { scenarios.run(main, autostart: false, scene) }
 
@@ -73,6 +73,9 @@ test "a plan that can't be read is bad input" with scenarios {
     expect run_command("check x") == failure(2, "\"x\": no such file or folder")
     expect check_edited("sheet 2 back", "sheet 3 back")
       == failure(2, "line 17: expected sheet 2 back")
+    expect run_command("check -", input: "pages 3")
+      == failure(2, "at the end: expected blanks and their places, such as blanks back")
+    expect run_command("check -", input: [0xff]) == failure(2, "the plan isn't UTF-8 text")
   })
 }
 
@@ -89,6 +92,8 @@ test "a request that can't be met prints no plan" with scenarios {
       == failure(2, "--blanks: blanks can't go after-6, as the book has no such page")
     expect run_command("plan 5 -s 4=left --sequence 4,x")
       == failure(2, "--sequence: expected sizes, such as 16,8,16")
+    expect run_command("plan 5 -s 4=left --sequence 4")
+      == failure(2, "the signatures hold 4 pages, but the book has 5")
   })
 }
 
@@ -97,5 +102,16 @@ test "a new plan and a saved one list the same pages" with scenarios {
     listed = run_command("plan 11 -s 8=top,left -s 4=left --list")
     expect listed.stdout.lines()[4].words().list() == ["4", "1", "1", "front", "1", "2", "180"]
     expect run_command("check - --list", input: mixed_plan) == listed
+  })
+}
+
+test "output that nobody is left to read is reported as lost" with scenarios {
+  with_tool(() => {
+    command = start_command(each("check -", "check - --list"))
+    command.close_output()
+    command.type_text(mixed_plan)
+    command.close_input()
+    expect command.wait_for_exit(1s) == 3
+    expect command.stderr().starts_with("impose: the output is incomplete: ")
   })
 }

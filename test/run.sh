@@ -33,6 +33,19 @@ expect_text err 'no such file or folder'
 expect_exit 0 "$PROGRAM" --help
 expect_text out usage
 
+# Lost output: on a full disk, with no standard output, and in a pipe whose reader has gone.
+for command in 'plan 11 -s 4=left' 'plan 11 -s 4=left --list' 'check book.plan'; do
+  for redirection in '> /dev/full' '>&-'; do
+    expect_exit 3 sh -c "\"\$PROGRAM\" $command $redirection"
+    expect_text err 'impose: the output is incomplete'
+  done
+done
+
+# This plan is far more than a pipe holds, so the program is still writing when head ends.
+{ "$PROGRAM" plan 200000 -s 4=left 2> err || echo "exit code $?." >> err; } | head -n 1 > out
+expect_text err 'impose: the output is incomplete'
+expect_text err 'exit code 3.'
+
 # A million pages: in many signatures, in one signature of many sheets, and on one vast sheet.
 six_folds=top,left,top,left,top,left
 for scheme in 16=right,top,left 1000000=left "1048576=left,$six_folds,$six_folds,$six_folds"; do
