@@ -1,5 +1,5 @@
 import ./bindery
-import ./samples { any_scheme, folio, octavo, row_of }
+import ./samples { any_scheme, folio, nested_quartos, octavo, row_of }
 
 fn filled(scheme: Scheme) -> Signature {
   lay_out(scheme, List.filled_by(scheme.size, index => Count.of(index + 1)))
@@ -21,6 +21,7 @@ test "a quarto gets the traditional imposition" {
 test "the outer sheet has the first and last pages" {
   expect filled(Scheme.parse("8=left")).sheets
     == folio(1, 2, 7, 8).sheets + folio(3, 4, 5, 6).sheets
+  expect filled(Scheme.parse("16=top,left")) == nested_quartos()
 }
 
 test "a spare position is an explicit blank" {

@@ -3,24 +3,24 @@
 // toward the binder and z up from the table. A page is 2 units wide, so its center is at odd x and
 // y.
 import sim
-import ./bindery
-import ./plans { Grid, Rotation, Sheet, Signature, Slot }
-import ./samples { any_scheme }
+import ./bindery { Face }
+import ./plans { Position, Rotation, Sheet, Side, Signature, Slot }
+import ./samples { any_signature }
 import ./schemes { Direction, Edge, Fold, Scheme }
 
 type Vector { x: Int, y: Int, z: Int }
 
 // One side of a piece. `normal` points out of it, and `top` and `right` are its printed directions.
-type Print { number: Int, center: Vector, normal: Vector, top: Vector, right: Vector }
+type Print { at: Position, center: Vector, normal: Vector, top: Vector, right: Vector }
 
-// Numbers every position on the front, and then on the back, in the order that a plan lists them.
-fn flat_sheet(rows: Int, columns: Int) -> List<Print> {
+// Lists every position on the front, and then on the back, in the order that a plan does.
+fn flat_sheet(rows: Int, columns: Int, signature: Int = 1, sheet: Int = 1) -> List<Print> {
   var prints = List<Print>()
-  for facing in [-1, 1] {
+  for (side, facing) in [(Side.front, -1), (Side.back, 1)] {
     for row in 0..rows {
       for column in 0..columns {
         prints.push(Print {
-          number: prints.size + 1,
+          at: Position { signature, sheet, side, row: row + 1, column: column + 1 },
           center: Vector { x: columns + facing * (2 * column + 1 - columns), y: 2 * row + 1, z: 0 },
           normal: Vector { x: 0, y: 0, z: facing },
           top: Vector { x: 0, y: -1, z: 0 },
@@ -52,8 +52,12 @@ fn Vector.swung(self, outward: Vector, crease: Int = 0, height: Int = 0) -> Vect
   Vector { x: @x + shift * outward.x, y: @y + shift * outward.y, z: 2 * height - @z }
 }
 
+// A height that all of the paper is within, above the table and below it.
+fn clearance(prints: [Print]) -> Int {
+  1 + (prints.map(print => print.center.z.abs()).max() else 0)
+}
+
 fn folded(take prints: List<Print>, folds: [Fold]) -> List<Print> {
-  var clearance = 1
   for fold in folds {
     outward = toward(fold.edge)
     reaches = prints.map(print => print.center.dot(outward)).sorted()
@@ -64,7 +68,7 @@ fn folded(take prints: List<Print>, folds: [Fold]) -> List<Print> {
       (reaches[0] + furthest) / 2
     }
 
-    height = if fold.direction is :over { clearance } else { -clearance }
+    height = if fold.direction is :over { clearance(prints) } else { -clearance(prints) }
     for edit print in prints {
       if print.center.dot(outward) < crease { continue }
       print.center = print.center.swung(outward, crease, height)
@@ -72,49 +76,86 @@ fn folded(take prints: List<Print>, folds: [Fold]) -> List<Print> {
       print.top = print.top.swung(outward)
       print.right = print.right.swung(outward)
     }
-
-    clearance *= 4
   }
 
   prints
 }
 
-// What a reader sees of a print, when the bundle lies with its spine on their left.
-fn seen(print: Print, printed: Rotation, spine: Edge) -> Slot {
+// Nested sheets, opened at their spines, are a stack with the innermost on the inside of the
+// crease. So this makes every fold but the last in each sheet, stacks them, and closes the whole
+// stack.
+fn bundle(signature: Signature, number: Int, first_sheet: Int) -> List<Print> {
+  scheme = signature.scheme
+  last = scheme.folds.size - 1
+  inward = if scheme.folds[last].direction is :over { 1 } else { -1 }
+  var stack = List<Print>()
+  for index in 0..signature.sheets.size {
+    flat = flat_sheet(scheme.rows, scheme.columns, number, first_sheet + index)
+    var open = folded(flat, scheme.folds[..last])
+    lift = inward * index * 2 * clearance(open)
+    for edit print in open { print.center.z += lift }
+    stack += open
+  }
+
+  folded(stack, scheme.folds[last..])
+}
+
+// How a reader sees a page turned, when the bundle lies with its spine on their left.
+fn seen(print: Print, printed: Rotation, spine: Edge) -> Rotation {
   sign = if printed is :upright | :head_right { 1 } else { -1 }
   head = if printed is :upright | :upside_down { print.top } else { print.right }
   away = sign * head.dot(Vector { x: 0, y: 0, z: 1 }.cross(toward(spine)))
   leftward = sign * head.dot(toward(spine)) * print.normal.z
-  :page(print.number, match (away, leftward) {
+  match (away, leftward) {
     (1, _) => :upright
     (-1, _) => :upside_down
     (_, 1) => :head_left
     else => :head_right
-  })
+  }
 }
 
-fn numbered(scheme: Scheme, first: Int, rotation: Rotation) -> Grid {
-  List.filled_by(scheme.rows, row => {
-    List.filled_by(
-      scheme.columns,
-      column => Slot.page(first + row * scheme.columns + column, rotation),
-    )
-  })
-}
+// Binds the sheets as paper in space, and returns the faces from the top of the book down.
+pub fn read_book(signatures: [Signature]) -> List<Face> {
+  var faces = List<Face>(), first_sheet = 1
+  for index, signature in signatures {
+    spine = signature.scheme.folds[signature.scheme.folds.size - 1].edge
+    prints = bundle(signature, index + 1, first_sheet)
+    for print in prints.sorted_by(print => (-print.center.z, -print.normal.z)) {
+      Sheet { front, back } = signature.sheets[print.at.sheet - first_sheet]
+      grid = if print.at.side is :front { front } else { back }
+      slot: Slot = match grid[print.at.row - 1][print.at.column - 1] {
+        :blank => :blank
+        :page(number, printed) => :page(number, seen(print, printed, spine))
+      }
 
-test "the simulation reads a sheet as paper in space would" (rotation: Rotation, _seed: u64) {
-  drawn = any_scheme()
-  scheme = Scheme(2 * drawn.rows * drawn.columns, drawn.folds)
-  sheet = Sheet {
-    front: numbered(scheme, 1, rotation),
-    back: numbered(scheme, 1 + scheme.size / 2, rotation),
+      faces.push(Face { printed_at: print.at, slot })
+    }
+
+    first_sheet += signature.sheets.size
   }
 
-  var prints = folded(flat_sheet(scheme.rows, scheme.columns), scheme.folds)
-  prints.sort_by(print => (-print.center.z, -print.normal.z))
-  spine = scheme.folds[scheme.folds.size - 1].edge
-  expect bindery.bind([Signature { scheme, sheets: [sheet] }]).map(face => face.slot)
-    == prints.map(print => seen(print, rotation, spine))
+  faces
+}
+
+test "the simulation reads any sheets as paper in space would" (_seed: u64) {
+  signatures = List.filled_by(1 + Sim.below(3), _ => any_signature())
+  expect bindery.bind(signatures) == read_book(signatures)
+}
+
+test "the simulation nests two sheets as paper would, for any three folds or fewer" {
+  var folds = List<Fold>()
+  for _ in 0..each(1..4) {
+    folds.push(Fold { edge: each(Edge.all), direction: each(Direction.all) })
+  }
+
+  signature = samples.numbered(Scheme(4 << folds.size, folds))
+  expect bindery.bind([signature]) == read_book([signature])
+}
+
+test "the model agrees with the traditional imposition of two nested quartos" {
+  signature = samples.nested_quartos()
+  expect read_book([signature]).map(face => face.slot)
+    == samples.row_of(List.filled_by(16, index => index + 1))
 }
 
 // The thread goes through the last crease, so it holds a leaf only if the paper carries on across
@@ -122,9 +163,8 @@ test "the simulation reads a sheet as paper in space would" (rotation: Rotation,
 fn every_leaf_is_sewn(rows: Int, columns: Int, folds: [Fold]) -> Bool {
   flat = flat_sheet(rows, columns)
   open = folded(flat, folds[..folds.size - 1])
-  open.all(
-    a => open.any(b => is_beside(a, b) and is_beside(flat[a.number - 1], flat[b.number - 1]))
-  )
+  pieces = List.filled_by(flat.size, index => index)
+  pieces.all(a => pieces.any(b => is_beside(open[a], open[b]) and is_beside(flat[a], flat[b])))
 }
 
 fn is_beside(a: Print, b: Print) -> Bool {

@@ -1,7 +1,7 @@
 // Books, sheets and schemes for the tests of several modules.
 import sim
 import ./books { Book }
-import ./plans { Rotation, Sheet, Signature, Slot }
+import ./plans { Rotation, Sheet, Side, Signature, Slot }
 import ./schemes { Direction, Edge, Fold, Scheme }
 
 // A row of pages that are all turned the same way. A 0 is a blank.
@@ -23,6 +23,52 @@ pub fn octavo() -> Signature {
   }
 
   Signature { scheme: Scheme.parse("16=right,top,left"), sheets: [sheet] }
+}
+
+// Two quartos, one inside the other.
+pub fn nested_quartos() -> Signature {
+  outer = Sheet {
+    front: [row_of([13, 4], :upside_down), row_of([16, 1])],
+    back: [row_of([3, 14], :upside_down), row_of([2, 15])],
+  }
+
+  inner = Sheet {
+    front: [row_of([9, 8], :upside_down), row_of([12, 5])],
+    back: [row_of([7, 10], :upside_down), row_of([6, 11])],
+  }
+
+  Signature { scheme: Scheme.parse("16=top,left"), sheets: [outer, inner] }
+}
+
+// Sheets of the right shape, with upright pages that are numbered in the order that a plan lists
+// them. They don't make a correct book.
+pub fn numbered(scheme: Scheme) -> Signature {
+  (rows, columns) = (scheme.rows, scheme.columns)
+  grids = List.filled_by(scheme.size / (rows * columns), grid => List.filled_by(rows, row => {
+    row_of(List.filled_by(columns, column => (grid * rows + row) * columns + column + 1))
+  }))
+
+  Signature {
+    scheme,
+    sheets: grids.chunks(2).map(sides => Sheet { front: sides[0], back: sides[1] }),
+  }
+}
+
+// Draws sheets of the right shape, on which each slot is blank or has a page that's turned any way.
+pub fn any_signature() -> Signature {
+  var signature = numbered(any_scheme())
+  for edit sheet in signature.sheets {
+    for side in Side.all {
+      for edit row in sheet.side(side) {
+        for edit slot in row {
+          :page(number, _) = slot else continue
+          slot = if Sim.below(8) == 0 { :blank } else { :page(number, sim.one_of(Rotation.all)) }
+        }
+      }
+    }
+  }
+
+  signature
 }
 
 // Draws any scheme of up to six folds and three sheets. It's built from the spine outward, so that
