@@ -1,5 +1,6 @@
+import sim
 import ./planner
-import ./samples { any_book, any_schemes, book_of, folio }
+import ./samples { any_book, any_schemes, any_signature, book_of, folio }
 
 const leaflet = """
   pages 3
@@ -20,6 +21,11 @@ test "a plan is drawn a side at a time" { expect write(leaflet_plan()) == "{lege
 
 test "a plan reads back as it was written" (_seed: u64) {
   plan = planner.plan(any_book(), any_schemes()).plan
+  expect parse(write(plan)) == plan
+}
+
+test "a plan that makes no book reads back as it was written" (_seed: u64) {
+  plan = Plan { book: any_book(), signatures: List.filled_by(Sim.below(3), _ => any_signature()) }
   expect parse(write(plan)) == plan
 }
 
