@@ -1,3 +1,6 @@
+import sim
+import ./samples { any_strict_book }
+
 // Writes a book of five pages, with a dash for each blank.
 fn padded(allowances: Str, spare: Size) -> Text {
   pages = pad(Book(5, books.parse_allowances(allowances)), spare)
@@ -26,5 +29,44 @@ test "every allowed position is used before the blanks are refused" {
   } else {
     refusal = padded(allowances, spare) catch TooManyBlanks(e) { "{e.spare} {e.allowed}" }
     expect refusal == "{spare} {allowed}"
+  }
+}
+
+// Hands out the blanks a pair or one at a time, as NOTES.md describes. Returns how many go after
+// each page, or none if they don't fit.
+fn dealt(book: Book, spare: Int) -> List<Int>? {
+  var maximums = List.filled(book.page_count + 1, 0), listed = List<Int>()
+  for allowance in book.allowances {
+    page: Int = match allowance.place {
+      :front => 0
+      :after(number) => number
+      :back => book.page_count
+    }
+
+    maximums[page] = allowance.maximum else spare
+    listed.push(page)
+  }
+
+  var counts = List.filled(book.page_count + 1, 0)
+  while counts.sum() + 2 <= spare {
+    page = listed.first_where(each => counts[each] + 2 <= maximums[each]) else break
+    counts[copy page] += 2
+  }
+
+  while counts.sum() < spare {
+    page = try listed.filter(each => counts[each] < maximums[each]).max()
+    counts[page] += 1
+  }
+
+  counts
+}
+
+test "any book's blanks go where dealing them out by hand would put them" (_seed: u64) {
+  book = any_strict_book()
+  spare = Sim.below(16)
+  if dealt(book, spare) is some(counts) {
+    expect pad(book, spare).split_where(page => page is not none).map(run => run.size) == counts
+  } else {
+    expect pad(book, spare) fails TooManyBlanks { .. }
   }
 }

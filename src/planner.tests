@@ -1,4 +1,5 @@
-import ./samples { any_book, any_schemes, book_of, folio, octavo }
+import sim
+import ./samples { any_book, any_schemes, any_strict_book, book_of, folio, octavo }
 
 fn octavo_and_folio() -> List<Scheme> {
   [Scheme.parse("4=left"), Scheme.parse("16=right,top,left")]
@@ -44,4 +45,55 @@ test "any book gets a plan, whose flat sheets have each page once" (_seed: u64) 
   }
 
   expect printed.sorted() == List.filled_by(book.page_count, index => index + 1)
+}
+
+fn small_schemes() -> List<Scheme> {
+  ["4=top", "8=left", "12=top:1,bottom,left", "16=right,top,left", "20=right-under"].map(
+    text => Scheme.parse(text)
+  )
+}
+
+// How many of these spare positions the book's places could take.
+fn blanks_that_fit(book: Book, spare: Int) -> Int {
+  min(spare, book.allowances.sum(allowance => allowance.maximum else spare))
+}
+
+// The fewest positions that hold the pages, found by listing the totals that the sizes can make.
+fn fewest_positions(page_count: Int, offered: [Scheme]) -> Int {
+  var totals = Set.of([0]), total = 0
+  while total < page_count or not totals.has(total) {
+    total += 1
+    if offered.any(scheme => totals.has(total - scheme.size)) { totals.add(total) }
+  }
+
+  total
+}
+
+test "a book is refused exactly when no mix leaves few enough blanks" (_seed: u64) {
+  book = any_strict_book()
+  offered = small_schemes()[Sim.below(5)..].first_items(1 + Sim.below(3)).reversed()
+  spare = fewest_positions(book.page_count, offered) - book.page_count
+  allowed = blanks_that_fit(book, spare)
+  if allowed == spare {
+    expect plan(book, offered).faces.count(face => face.slot is :blank) == spare
+  } else {
+    expect plan(book, offered) fails blanks.TooManyBlanks { spare, allowed }
+  }
+}
+
+test "a sequence is followed exactly when its blanks fit" (_seed: u64) {
+  book = any_strict_book()
+  var sequence = List<Scheme>()
+  while sequence.sum(scheme => scheme.size) < book.page_count or Sim.below(4) == 1 {
+    sequence.push(sim.one_of(small_schemes()))
+  }
+
+  sizes = sequence.map(scheme => scheme.size)
+  spare = sizes.sum() - book.page_count
+  if blanks_that_fit(book, spare) == spare {
+    signatures = plan_sequence(book, small_schemes(), sizes).plan.signatures
+    expect signatures.map(signature => signature.scheme) == sequence
+  } else {
+    expect plan_sequence(book, small_schemes(), sizes) fails blanks.TooManyBlanks { .. }
+  }
 }

@@ -1,6 +1,7 @@
 // Books, sheets and schemes for the tests of several modules.
 import sim
-import ./books { Book }
+import ./books { Allowance, Book, Place }
+import ./counts { Count }
 import ./plans { Rotation, Sheet, Side, Signature, Slot }
 import ./schemes { Direction, Edge, Fold, Scheme }
 
@@ -104,6 +105,26 @@ pub fn any_book() -> Book {
   front = sim.one_of(["", "front,", "front:1,", "front:4,"])
   middle = "after-{1 + Sim.below(page_count - 1)}:{1 + Sim.below(3)},".repeat(Sim.below(2))
   book_of(page_count, "{front}{middle}back")
+}
+
+// Draws a book that may have too little room for its blanks. It has up to five places for them, in
+// any order, and most have a maximum.
+pub fn any_strict_book() -> Book {
+  page_count = 1 + Sim.below(60)
+  gaps = List.filled_by(Sim.below(6), _ => sim.one_of([0, page_count, Sim.below(page_count + 1)]))
+  allowances = Set.of(gaps).map(gap => {
+    place: Place = if gap == 0 {
+      :front
+    } else if gap == page_count and Sim.below(2) == 0 {
+      :back
+    } else {
+      :after(gap)
+    }
+
+    Allowance { place, maximum: Count.of(Sim.below(8)) }
+  })
+
+  Book(page_count, allowances)
 }
 
 // Draws up to three schemes, of different sizes.
