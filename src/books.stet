@@ -34,6 +34,8 @@ pub type Book {
   maximums: Map<Int, Count?>,
 }
   claim is_index_of(@maximums, @allowances, @page_count)
+  claim every allowance in @allowances { allowance.place.after_page(@page_count) <= @page_count }
+  claim @allowances.all_distinct(allowance => allowance.place.after_page(@page_count))
 
 spec fn is_index_of(
   maximums: Map<Int, Count?>,
@@ -86,6 +88,15 @@ pub spec fn Book.permits(self, blanks: Int, after_page: Int) -> Bool {
     allowance.place.after_page(@page_count) == after_page
       and if allowance.maximum is some(maximum) { blanks <= maximum }
   }
+}
+
+// Whether all of the book's places together could take this many blanks.
+pub spec fn Book.has_room_for(self, blanks: Int) -> Bool {
+  (any allowance in @allowances { allowance.maximum is none }) or blanks <= @total_of_maximums()
+}
+
+pub spec fn Book.total_of_maximums(self) -> Int {
+  @allowances.sum(allowance => allowance.maximum else 0)
 }
 
 pub fn Book.allows_blanks(self, blanks: Count, after_page: Int) -> Bool {
