@@ -9,6 +9,7 @@ import ./schemes { Edge, Fold, Scheme }
 // `pages` has the signature's page numbers in reading order, with none for each blank.
 pub fn lay_out(scheme: Scheme, pages: [Count?]) -> Signature {
   require pages.size == scheme.size
+  claim result.scheme == scheme
 
   leaves = trace_leaves(scheme)
   sheets = List.filled_by(scheme.sheet_count(), index => {

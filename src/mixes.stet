@@ -65,11 +65,11 @@ fn best_choice(best: [Choice], sizes: [Count], pages: Size) -> Choice {
 }
 
 // The mix has room for the pages, and uses only these sizes.
-spec fn holds(mix: [Count], pages: Int, sizes: [Count]) -> Bool {
+pub spec fn holds(mix: [Count], pages: Int, sizes: [Count]) -> Bool {
   mix.sum() >= pages and every size in mix { sizes.has(size) }
 }
 
-spec fn is_as_cheap(positions: Int, signatures: Int, other: [Count]) -> Bool {
+pub spec fn is_as_cheap(positions: Int, signatures: Int, other: [Count]) -> Bool {
   (positions, signatures) <= (other.sum(), other.size)
 }
 
