@@ -46,6 +46,32 @@ pub type Scheme {
   pub readonly rows: Count,
   pub readonly columns: Count,
 } where folds.size > 0
+  claim @rows == span_before(@folds, 0, false) and @columns == span_before(@folds, 0, true)
+  claim every index in 0..@folds.size { flap_fits(@folds, index) }
+  claim @size % (2 * @rows * @columns) == 0
+
+// How many pages wide (or else high) the paper is, just before the fold at this index.
+pub spec fn span_before(folds: [Fold], index: Int, is_width: Bool) -> Int {
+  decreases folds.size - index
+  claim result >= 1
+
+  if not (0 <= index < folds.size) { return 1 }
+  after = span_before(folds, index + 1, is_width)
+  if folds[index].edge.is_vertical() == is_width {
+    after + (folds[index].width else after)
+  } else {
+    after
+  }
+}
+
+// The flap is no wider than the paper that it lands on.
+pub spec fn flap_fits(folds: [Fold], index: Int) -> Bool {
+  require 0 <= index < folds.size
+
+  if folds[index].width is some(width) {
+    width <= span_before(folds, index + 1, folds[index].edge.is_vertical())
+  }
+}
 
 pub Scheme is Equal
 
@@ -83,6 +109,10 @@ pub fn Scheme.new(size: Count, take folds: List<Fold>) -> Scheme {
   // The folded bundle is one page large. Opening it a fold at a time gives the sheet's size.
   var rows = 1, columns = 1
   for index, fold in reverse folds {
+    invariant rows == span_before(folds, index, false)
+      and columns == span_before(folds, index, true)
+    invariant every later in index..folds.size { flap_fits(folds, later) }
+
     edit span = if fold.edge.is_vertical() { columns } else { rows }
     width: Int = fold.width else span
     if width > span { fail SchemeError.flap_too_wide(index + 1) }
