@@ -1,11 +1,32 @@
 // Makes a book from printed sheets as a binder would, and reports what a reader finds in it. It
 // knows nothing of how the pages were placed, or of what they should be.
-import ./folding { Layer }
-import ./plans { Grid, Position, Rotation, Sheet, Side, Signature, Slot }
+part proofs/bindery
+
+import ./folding { Layer, Piece }
+import ./plans { Grid, Position, Rotation, Sheet, Side, Signature, Slot, sheets_in, slot_at }
 import ./schemes { Edge, Scheme }
 
 // One side of a leaf in the trimmed book. The slot's rotation is as the reader sees it.
 pub data Face { printed_at: Position, slot: Slot }
+
+// Every position on the flat sheets is read once, and each face shows what's printed where it says.
+pub spec fn reads_each_slot_once(signatures: [Signature], faces: [Face]) -> Bool {
+  (every at: Position {
+    times_read(at, faces) == Int(slot_at(signatures, at) is not none)
+  }) and every face in faces { face.shows(slot_at(signatures, face.printed_at)) }
+}
+
+pub spec fn times_read(at: Position, faces: [Face]) -> Int {
+  faces.count(face => face.printed_at == at)
+}
+
+// Folding may turn a page, but it's still the same page.
+pub spec fn Face.shows(self, printed: Slot?) -> Bool {
+  match @slot {
+    :blank => printed is some(:blank)
+    :page(number, _) => printed is some(:page(same, _)) and same == number
+  }
+}
 
 // The sheets aren't the ones that their signature's scheme folds.
 pub type ShapeError =
@@ -27,8 +48,23 @@ pub ShapeError is Shown {
 
 // Folds, nests, gathers and trims the sheets, and returns every face from front to back.
 pub fn bind(signatures: [Signature]) -> List<Face> {
+  claim succeeds == every signature in signatures { signature.has_right_shape() }
+  claim if succeeds { reads_each_slot_once(signatures, result) }
+  claim if succeeds {
+    result.size == signatures.sum(signature => signature.scheme.size)
+  }
+
   var faces = List<Face>(), first_sheet = 1
   for index, signature in signatures {
+    invariant first_sheet == sheets_in(signatures[..index]) + 1
+    invariant faces.size == signatures[..index].sum(each => each.scheme.size)
+    invariant every each in signatures[..index] { each.has_right_shape() }
+    invariant every at: Position {
+      times_read(at, faces) == Int(at.signature <= index and slot_at(signatures, at) is not none)
+    }
+
+    invariant every face in faces { face.shows(slot_at(signatures, face.printed_at)) }
+
     check_shape(signature, index + 1, first_sheet)
     faces += read_signature(signature, index + 1, first_sheet)
     first_sheet += signature.sheets.size
@@ -39,6 +75,8 @@ pub fn bind(signatures: [Signature]) -> List<Face> {
 
 // This comes before any folding, so a short plan that names a vast scheme costs nothing.
 fn check_shape(signature: Signature, number: Int, first_sheet: Int) {
+  claim succeeds == signature.has_right_shape()
+
   scheme = signature.scheme
   if signature.sheets.size != scheme.sheet_count() {
     fail ShapeError.sheet_count(number, scheme.sheet_count(), signature.sheets.size)
@@ -60,9 +98,38 @@ fn fits(grid: Grid, scheme: Scheme) -> Bool {
 // Trimming cuts every crease but the spine, which makes each layer a leaf. The reader sees its
 // upper face, and then turns it to see the lower one.
 fn read_signature(signature: Signature, number: Int, first_sheet: Int) -> List<Face> {
+  proved require signature.has_right_shape()
+  claim result.size == signature.scheme.size
+  claim every at: Position {
+    times_read(at, result)
+      == Int(at.signature == number and signature.slot_at(at, first_sheet) is not none)
+  }
+
+  claim every face in result {
+    face.printed_at.signature == number
+      and face.shows(signature.slot_at(face.printed_at, first_sheet))
+  }
+
   scheme = signature.scheme
+  leaves = nested(folding.fold_sheet(scheme), signature.sheets.size)
   var faces = List<Face>()
-  for (sheet, layer) in nested(folding.fold_sheet(scheme), signature.sheets.size) {
+  for index, (sheet, layer) in leaves {
+    invariant faces.size == 2 * index
+    invariant every at: Position {
+      times_read(at, faces)
+        == if at.signature == number {
+          in_leaves(at.sheet - first_sheet, piece_under(at, scheme), leaves[..index])
+        } else {
+          0
+        }
+    }
+
+    invariant every face in faces {
+      face.printed_at.signature == number
+        and face.shows(signature.slot_at(face.printed_at, first_sheet))
+    }
+
+    spec before = faces
     for is_upper in [true, false] {
       side: Side = if layer.is_front_up() == is_upper { :front } else { :back }
 
@@ -83,6 +150,23 @@ fn read_signature(signature: Signature, number: Int, first_sheet: Int) -> List<F
 
       faces.push(Face { printed_at, slot })
     }
+
+    spec upper = faces[faces.size - 2]
+    spec lower = faces[faces.size - 1]
+    prove faces == before + [upper, lower]
+    prove every at: Position {
+      times_read(at, faces)
+        == times_read(at, before) + Int(upper.printed_at == at) + Int(lower.printed_at == at)
+    }
+
+    prove every at: Position {
+      Int(upper.printed_at == at) + Int(lower.printed_at == at) == Int(
+        at.signature == number
+          and at.sheet - first_sheet == sheet
+          and piece_under(at, scheme).row == layer.row
+          and piece_under(at, scheme).column == layer.column
+      )
+    }
   }
 
   faces
@@ -91,17 +175,57 @@ fn read_signature(signature: Signature, number: Int, first_sheet: Int) -> List<F
 // Opens each folded sheet at its spine, and puts the next one inside. Returns the layers from the
 // top down, each with the index of its sheet.
 fn nested(layers: [Layer], sheet_count: Int) -> List<(Int, Layer)> {
+  proved require sheet_count >= 0
+  claim result.size == sheet_count * layers.size
+  claim every sheet: Int {
+    every piece: Piece {
+      in_leaves(sheet, piece, result)
+        == if 0 <= sheet < sheet_count { piece.in_pile(layers) } else { 0 }
+    }
+  }
+
   middle = layers.size / 2
   var leaves = List<(Int, Layer)>()
   for sheet in 0..sheet_count {
-    for layer in layers[..middle] { leaves.push((sheet, layer)) }
+    invariant leaves.size == sheet * middle
+    invariant every other: Int {
+      every piece: Piece {
+        in_leaves(other, piece, leaves)
+          == if 0 <= other < sheet { piece.in_pile(layers[..middle]) } else { 0 }
+      }
+    }
+
+    add_leaves(edit leaves, sheet, layers[..middle])
   }
 
+  spec upper = leaves
   for sheet in reverse 0..sheet_count {
-    for layer in layers[middle..] { leaves.push((sheet, layer)) }
+    invariant leaves.size == upper.size + (sheet_count - sheet) * (layers.size - middle)
+    invariant every other: Int {
+      every piece: Piece {
+        in_leaves(other, piece, leaves)
+          == in_leaves(other, piece, upper)
+            + if sheet <= other < sheet_count { piece.in_pile(layers[middle..]) } else { 0 }
+      }
+    }
+
+    add_leaves(edit leaves, sheet, layers[middle..])
   }
 
   leaves
+}
+
+fn add_leaves(edit leaves: List<(Int, Layer)>, sheet: Int, layers: [Layer]) {
+  claim leaves.size == (old leaves).size + layers.size
+  claim every other: Int {
+    every piece: Piece {
+      in_leaves(other, piece, leaves)
+        == in_leaves(other, piece, old leaves)
+          + if other == sheet { piece.in_pile(layers) } else { 0 }
+    }
+  }
+
+  for layer in layers { leaves.push((sheet, layer)) }
 }
 
 // Follows the head of a printed page through all that happens to the paper, as seen from above.

@@ -41,3 +41,31 @@ pub data Position { signature: Int, sheet: Int, side: Side, row: Int, column: In
 pub Position is Shown {
   fn text(self) -> Text { "sheet {@sheet} {@side.name}, row {@row}, column {@column}" }
 }
+
+pub spec fn sheets_in(signatures: [Signature]) -> Int {
+  signatures.sum(signature => signature.sheets.size)
+}
+
+// What's printed at a position on the flat sheets, or none if they have no such position.
+pub spec fn slot_at(signatures: [Signature], at: Position) -> Slot? {
+  signature = try signatures.get(at.signature - 1)
+  signature.slot_at(at, sheets_in(signatures[..at.signature - 1]) + 1)
+}
+
+pub spec fn Signature.slot_at(self, at: Position, first_sheet: Int) -> Slot? {
+  sheet = try @sheets.get(at.sheet - first_sheet)
+  grid = if at.side is :front { sheet.front } else { sheet.back }
+  (try grid.get(at.row - 1)).get(at.column - 1)
+}
+
+// The sheets have as many positions as the signature's size, in the rows and columns that its folds
+// need.
+pub spec fn Signature.has_right_shape(self) -> Bool {
+  @sheets.size * 2 * @scheme.rows * @scheme.columns == @scheme.size and every sheet in @sheets {
+    is_grid_for(sheet.front, @scheme) and is_grid_for(sheet.back, @scheme)
+  }
+}
+
+pub spec fn is_grid_for(grid: Grid, scheme: Scheme) -> Bool {
+  grid.size == scheme.rows and every row in grid { row.size == scheme.columns }
+}
