@@ -1,5 +1,6 @@
 // What a reader can count on in any verified book, worded without the rule that `verify` applies.
 import ./bindery { Face }
+import ./plans { Position, slot_at }
 import ./verification { Verified, pages_in }
 
 spec fn copies_of(page: Int, faces: [Face]) -> Int {
@@ -17,6 +18,51 @@ proof fn appears_once_in_start(verified: Verified, page: Int, end: Int) {
   claim copies_of(page, verified.faces[..end]) == Int(1 <= page <= pages_in(verified.faces[..end]))
 
   if end > 0 { appears_once_in_start(verified, page, end - 1) }
+}
+
+spec fn is_printed_at(page: Int, at: Position, verified: Verified) -> Bool {
+  slot_at(verified.plan.signatures, at) is some(:page(number, _)) and number == page
+}
+
+// The next three are about the flat sheets that go to the printer, and don't mention the
+// simulation.
+pub proof fn every_page_is_on_the_sheets(verified: Verified, page: Int) {
+  require 1 <= page <= verified.plan.book.page_count
+  claim any at: Position { is_printed_at(page, at, verified) }
+
+  every_page_appears_once(verified, page)
+  if verified.faces.first_where(face => face.slot is :page(number, _) and number == page)
+      is some(face) {
+    prove is_printed_at(page, face.printed_at, verified)
+  }
+}
+
+pub proof fn no_page_is_printed_twice(
+  verified: Verified,
+  page: Int,
+  one: Position,
+  other: Position,
+) {
+  require is_printed_at(page, one, verified), is_printed_at(page, other, verified)
+  claim one == other
+
+  every_page_appears_once(verified, page)
+  prove bindery.times_read(one, verified.faces) == 1
+    and bindery.times_read(other, verified.faces) == 1
+}
+
+pub proof fn no_other_page_is_printed(verified: Verified, page: Int, at: Position) {
+  require is_printed_at(page, at, verified)
+  claim 1 <= page <= verified.plan.book.page_count
+
+  every_page_appears_once(verified, page)
+  prove bindery.times_read(at, verified.faces) == 1
+}
+
+pub proof fn every_spare_position_is_blank(verified: Verified) {
+  claim verified.faces.count(face => face.slot is :blank)
+    == verified.plan.signatures.sum(signature => signature.scheme.size)
+      - verified.plan.book.page_count
 }
 
 pub proof fn page_numbers_only_rise(verified: Verified, earlier: Int, later: Int) {

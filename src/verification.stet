@@ -7,6 +7,8 @@ import ./plans { Plan, Position, Rotation }
 // makes one.
 pub type Verified { pub readonly plan: Plan, pub readonly faces: List<Face> }
   claim reads_correctly(@plan.book, @faces)
+  claim bindery.reads_each_slot_once(@plan.signatures, @faces)
+  claim @faces.size == @plan.signatures.sum(signature => signature.scheme.size)
 
 // The first mistake that a reader would meet.
 pub type Misprint =
@@ -38,6 +40,10 @@ pub fn verify(plan: Plan) -> Verified {
 
   claim if fails Misprint(_) {
     not reads_correctly(plan.book, bindery.bind(plan.signatures))
+  }
+
+  claim if fails bindery.ShapeError(_) {
+    any signature in plan.signatures { not signature.has_right_shape() }
   }
 
   faces = bindery.bind(plan.signatures)
