@@ -1,6 +1,9 @@
 // What a reader can count on in any verified book, worded without the rule that `verify` applies.
 import ./bindery { Face }
+import ./books { Allowance, Book, Place }
+import ./planner
 import ./plans { Position, slot_at }
+import ./schemes { Scheme }
 import ./verification { Verified, pages_in }
 
 spec fn copies_of(page: Int, faces: [Face]) -> Int {
@@ -83,4 +86,40 @@ pub proof fn no_blank_interrupts_the_text(verified: Verified, before: Int, at: I
   require every allowance in verified.plan.book.allowances { allowance.place is :front | :back }
   require verified.faces[before].slot is not :blank, verified.faces[after].slot is not :blank
   claim verified.faces[at].slot is not :blank
+}
+
+// What each place means to a reader, who finds this blank among the pages around it.
+spec fn lies_in(place: Place, faces: [Face], blank: Int) -> Bool {
+  every index, face in faces {
+    if face.slot is :page(number, _) {
+      match place {
+        :front => blank < index
+        :after(page) => (index < blank) == (number <= page)
+        :back => index < blank
+      }
+    }
+  }
+}
+
+pub proof fn every_blank_is_in_a_named_place(verified: Verified, blank: Int) {
+  require 0 <= blank < verified.faces.size, verified.faces[blank].slot is :blank
+  claim any allowance in verified.plan.book.allowances {
+    lies_in(allowance.place, verified.faces, blank)
+  }
+
+  prove every index, face in verified.faces {
+    if face.slot is :page(number, _) {
+      1 <= number <= verified.plan.book.page_count
+        and (index < blank) == (number <= pages_in(verified.faces[..blank]))
+    }
+  }
+}
+
+// If the planner refuses a book, then no plan from the same schemes passes, even one made by hand.
+pub proof fn a_refused_book_has_no_plan(verified: Verified, offered: [Scheme]) {
+  require offered.all_distinct(scheme => scheme.size), planner.uses_only(verified.plan, offered)
+  claim not (planner.plan(verified.plan.book, offered) fails _)
+
+  verification.blanks_fit(verified)
+  prove planner.can_be_met(verified.plan.book, offered, planner.sequence_of(verified.plan))
 }

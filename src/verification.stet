@@ -1,4 +1,6 @@
 // Decides whether a plan makes the right book, by binding it and reading the result.
+part proofs/verification
+
 import ./bindery { Face }
 import ./books { Book }
 import ./plans { Plan, Position, Rotation }
