@@ -48,6 +48,7 @@ pub ShapeError is Shown {
 
 // Folds, nests, gathers and trims the sheets, and returns every face from front to back.
 pub fn bind(signatures: [Signature]) -> List<Face> {
+  claim never panics
   claim succeeds == every signature in signatures { signature.has_right_shape() }
   claim if succeeds { reads_each_slot_once(signatures, result) }
   claim if succeeds {
@@ -129,6 +130,9 @@ fn read_signature(signature: Signature, number: Int, first_sheet: Int) -> List<F
         and face.shows(signature.slot_at(face.printed_at, first_sheet))
     }
 
+    prove in_leaves(sheet, Piece { row: layer.row, column: layer.column }, leaves) > 0
+    prove 0 <= sheet < signature.sheets.size
+    prove 0 <= layer.row < scheme.rows and 0 <= layer.column < scheme.columns
     spec before = faces
     for is_upper in [true, false] {
       side: Side = if layer.is_front_up() == is_upper { :front } else { :back }

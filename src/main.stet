@@ -88,6 +88,10 @@ fn summary(verified: Verified) -> Text {
 }
 
 fn run(command: Command) {
+  // Nothing is printed until a plan has passed, and the sheets that are drawn are that plan's.
+  claim before io.write_stdout(_) { verification.verify returned _ }
+  claim before plan_text.write(drawn) { verification.verify(drawn) returned _ }
+
   output = match command {
     :plan(options) => {
       verified = make_plan(options)

@@ -36,6 +36,7 @@ pub Misprint is Shown {
 
 // Fails with a `bindery.ShapeError` or a `Misprint` if the plan wouldn't make its book.
 pub fn verify(plan: Plan) -> Verified {
+  claim never panics
   claim if succeeds {
     result.plan == plan and result.faces == bindery.bind(plan.signatures)
   }
