@@ -18,3 +18,21 @@ test "thicker signatures come first" (pages: u8, first: u8, others: List<u8>) {
   sizes = ([first] + others).map(size => Count(4 + 4 * Int(size % 10)))
   expect choose(Int(pages) + 1, sizes).reversed().is_sorted()
 }
+
+test "the mix is the best of all that three sizes can make, with ties to the thickest" {
+  (thick, middle, thin) = each((16, 12, 8), (32, 20, 4), (20, 16, 12), (24, 16, 8))
+  for pages in 1..=64 {
+    // Each mix is how many signatures it has of each size.
+    var mixes = List<(Int, Int, Int)>()
+    for a in 0..=pages.ceil_div(thick) {
+      for b in 0..=pages.ceil_div(middle) {
+        mixes.push((a, b, max(pages - a * thick - b * middle, 0).ceil_div(thin)))
+      }
+    }
+
+    (a, b, c) = mixes.min_by(((a, b, c)) => (a * thick + b * middle + c * thin, a + b + c, -a, -b))
+      else panic("there's always a mix")
+    expect choose(pages, [middle, thin, thick])
+      == List.filled(a, thick) + List.filled(b, middle) + List.filled(c, thin)
+  }
+}
