@@ -42,8 +42,6 @@ proof fn numbered_through(signatures: [Signature], at: Position) {
   claim sheets.get(at.sheet - 1)
     == signatures[index].sheets.get(at.sheet - 1 - sheets_in(signatures[..index]))
 
-  flat_map_join(signatures[..index], signatures[index..], signature => signature.sheets)
-  flat_map_join([signatures[index]], signatures[index + 1..], signature => signature.sheets)
   sheets_add_up(signatures[..index])
 }
 

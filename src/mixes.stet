@@ -43,6 +43,7 @@ fn best_choices(page_count: Count, sizes: [Count]) -> List<Choice> {
 
   var best = List.filled(page_count + 1, Choice { first: 0, positions: 0, signatures: 0 })
   for pages in 1..page_count + 1 {
+    // Each choice is built on those for fewer pages, which are already the best.
     invariant every fewer in 1..pages { is_best(best[fewer], best, sizes, fewer) }
 
     best[pages] = best_choice(best, sizes, pages)

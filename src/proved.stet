@@ -34,10 +34,6 @@ pub proof fn every_page_is_on_the_sheets(verified: Verified, page: Int) {
   claim any at: Position { is_printed_at(page, at, verified) }
 
   every_page_appears_once(verified, page)
-  if verified.faces.first_where(face => face.slot is :page(number, _) and number == page)
-      is some(face) {
-    prove is_printed_at(page, face.printed_at, verified)
-  }
 }
 
 pub proof fn no_page_is_printed_twice(
@@ -58,7 +54,6 @@ pub proof fn no_other_page_is_printed(verified: Verified, page: Int, at: Positio
   require is_printed_at(page, at, verified)
   claim 1 <= page <= verified.plan.book.page_count
 
-  every_page_appears_once(verified, page)
   prove bindery.times_read(at, verified.faces) == 1
 }
 

@@ -54,19 +54,7 @@ proof fn same_by_columns(rows: [List<Pile>], columns: [List<Pile>], piece: Piece
 
   claim piece.on_table(columns[..end]) == rows.sum(row => piece.in_strip(row.first_items(end)))
 
-  if end > 0 {
-    same_by_columns(rows, columns, piece, end - 1)
-    one_more_column(rows, columns[end - 1], piece, end - 1, rows.size)
-  }
-}
-
-proof fn one_more_column(rows: [List<Pile>], column: [Pile], piece: Piece, at: Int, end: Int) {
-  require 0 <= end <= rows.size, column.size == rows.size, at >= 0
-  require every index, row in rows { at < row.size and identical(row[at], column[index]) }
-  claim rows[..end].sum(row => piece.in_strip(row.first_items(at + 1)))
-    == rows[..end].sum(row => piece.in_strip(row.first_items(at))) + piece.in_strip(column[..end])
-
-  if end > 0 { one_more_column(rows, column, piece, at, end - 1) }
+  if end > 0 { same_by_columns(rows, columns, piece, end - 1) }
 }
 
 // A pile that has each piece once has as many layers as there are pieces.

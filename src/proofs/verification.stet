@@ -7,8 +7,6 @@ pub proof fn blanks_fit(verified: Verified) {
 
   if every allowance in book.allowances { allowance.maximum is not none } {
     blanks_fit_in_start(book, verified.faces, verified.faces.size)
-    one_more_place(book, book.page_count, book.allowances.size)
-    prove room_before(book, book.page_count + 1, book.allowances.size) == book.total_of_maximums()
   }
 }
 
@@ -28,21 +26,5 @@ proof fn blanks_fit_in_start(book: Book, faces: [Face], end: Int) {
   claim end - pages - trailing_blanks(faces[..end]) <= room_before(book, pages, count)
   claim end - pages <= room_before(book, pages + 1, count)
 
-  one_more_place(book, pages, count)
-  if end > 0 {
-    blanks_fit_in_start(book, faces, end - 1)
-    prove belongs_at(book, faces, end - 1)
-  }
-}
-
-proof fn one_more_place(book: Book, page: Int, count: Int) {
-  require 0 <= count <= book.allowances.size
-
-  spec room = room_before(book, page + 1, count) - room_before(book, page, count)
-  claim room >= 0 and room_before(book, page, count) >= 0
-  claim every allowance in book.allowances[..count] {
-    if allowance.place.after_page(book.page_count) == page { (allowance.maximum else 0) <= room }
-  }
-
-  if count > 0 { one_more_place(book, page, count - 1) }
+  if end > 0 { blanks_fit_in_start(book, faces, end - 1) }
 }
