@@ -2,6 +2,7 @@
 // knows nothing of how the pages were placed, or of what they should be.
 part proofs/bindery
 
+import arrays
 import ./folding { Layer, Piece }
 import ./plans { Grid, Position, Rotation, Sheet, Side, Signature, Slot, sheets_in, slot_at }
 import ./schemes { Edge, Scheme }
@@ -130,50 +131,63 @@ fn read_signature(signature: Signature, number: Int, first_sheet: Int) -> List<F
         and face.shows(signature.slot_at(face.printed_at, first_sheet))
     }
 
+    // Every leaf is a piece of one of the sheets.
     prove in_leaves(sheet, Piece { row: layer.row, column: layer.column }, leaves) > 0
-    prove 0 <= sheet < signature.sheets.size
-    prove 0 <= layer.row < scheme.rows and 0 <= layer.column < scheme.columns
-    spec before = faces
-    for is_upper in [true, false] {
-      side: Side = if layer.is_front_up() == is_upper { :front } else { :back }
 
-      // The front lay face down, so its columns ran from right to left on the table.
-      column = if side is :front { scheme.columns - 1 - layer.column } else { layer.column }
-      slot: Slot = match signature.sheets[sheet].side(side)[layer.row][column] {
-        :blank => :blank
-        :page(page, printed) => :page(page, as_read(printed, side, layer, scheme.spine(), is_upper))
-      }
-
-      printed_at = Position {
-        signature: number,
-        sheet: first_sheet + sheet,
-        side,
-        row: layer.row + 1,
-        column: column + 1,
-      }
-
-      faces.push(Face { printed_at, slot })
-    }
-
-    spec upper = faces[faces.size - 2]
-    spec lower = faces[faces.size - 1]
-    prove faces == before + [upper, lower]
-    prove every at: Position {
-      times_read(at, faces)
-        == times_read(at, before) + Int(upper.printed_at == at) + Int(lower.printed_at == at)
-    }
-
-    prove every at: Position {
-      Int(upper.printed_at == at) + Int(lower.printed_at == at) == Int(
-        at.signature == number
-          and at.sheet - first_sheet == sheet
-          and piece_under(at, scheme).row == layer.row
-          and piece_under(at, scheme).column == layer.column
-      )
-    }
+    (upper, lower) = read_leaf(signature, number, first_sheet, sheet, layer)
+    faces.push(upper)
+    faces.push(lower)
   }
 
   faces
+}
+
+// Returns the leaf's upper face, and then its lower one.
+fn read_leaf(
+  signature: Signature,
+  number: Int,
+  first_sheet: Int,
+  sheet: Int,
+  layer: Layer,
+) -> (Face, Face) {
+  spec scheme = signature.scheme
+  proved require signature.has_right_shape(), 0 <= sheet < signature.sheets.size
+  proved require 0 <= layer.row < scheme.rows, 0 <= layer.column < scheme.columns
+  claim every at: Position {
+    piece = piece_under(at, scheme)
+    is_on_leaf = at.signature == number
+      and at.sheet - first_sheet == sheet
+      and piece.row == layer.row
+      and piece.column == layer.column
+    Int(result.0.printed_at == at) + Int(result.1.printed_at == at) == Int(is_on_leaf)
+  }
+
+  claim result.0.shows(signature.slot_at(result.0.printed_at, first_sheet))
+  claim result.1.shows(signature.slot_at(result.1.printed_at, first_sheet))
+
+  [upper, lower] = arrays.map([true, false], is_upper => {
+    side: Side = if layer.is_front_up() == is_upper { :front } else { :back }
+
+    // The front lay face down, so its columns ran from right to left on the table.
+    column = if side is :front { signature.scheme.columns - 1 - layer.column } else { layer.column }
+    slot: Slot = match signature.sheets[sheet].side(side)[layer.row][column] {
+      :blank => :blank
+      :page(page, printed) =>
+        :page(page, as_read(printed, side, layer, signature.scheme.spine(), is_upper))
+    }
+
+    printed_at = Position {
+      signature: number,
+      sheet: first_sheet + sheet,
+      side,
+      row: layer.row + 1,
+      column: column + 1,
+    }
+
+    Face { printed_at, slot }
+  })
+
+  (upper, lower)
 }
 
 // Opens each folded sheet at its spine, and puts the next one inside. Returns the layers from the
