@@ -65,6 +65,10 @@ pub BookError is Shown {
 }
 
 pub fn Book.new(page_count: Count, allowances: [Allowance]) -> Book {
+  claim succeeds
+    == (allowances.all_distinct(allowance => allowance.place.after_page(page_count))
+      and every allowance in allowances { allowance.place.after_page(page_count) <= page_count })
+
   claim if succeeds {
     result.page_count == page_count and result.allowances == allowances
   }
