@@ -45,7 +45,7 @@ You can edit it, and check it again:
 | `--list` | Prints each page's signature, sheet, side, row, column and clockwise rotation. `check` takes it too. |
 
 The exit code is 1 for a rejected plan, 2 for input that can't be read or a request that can't be
-met, and 3 if output was lost.
+met, and 3 if some of a plan, a list or a summary was lost, as on a full disk or in a closed pipe.
 
 ## Describing folds
 
@@ -99,19 +99,43 @@ plans.
 ## How sure it is
 
 **Checked on every call.** Every plan, new or edited, goes through the simulation. That's the only way
-to get a `Verified`.
+to get a `Verified`. The planner's layout isn't proved: if it ever failed the check, the planner would
+panic and return nothing.
 
-**Proved.**
-- Given the book that the simulation makes, the check passes it exactly when it reads correctly: each
-  page appears once, in order and upright, and blanks are only where they're allowed, within each
-  maximum.
-- No mix of the offered sizes leaves fewer blanks than the one that `mixes` chooses, or as few with
-  fewer signatures.
+**Proved of every plan that passes,** new or edited. Most of these are stated in src/proved.stet.
+- Each page of the book is printed exactly once on the flat sheets, and no other page is.
+- The simulation reads each position of the flat sheets exactly once, and reports the page or blank
+  that's printed there.
+- In the simulated book, the pages are in order and upright.
+- Every spare position is a blank. Blanks come only before page 1, after page N or after the last page,
+  where `front`, `after-N` or `back` allows them, and within each maximum.
+- `listing.placements` gives every position once, in the simulated book's order, with the page and
+  rotation that the flat sheet has there.
+
+**Proved of the check and the command.**
+- The check refuses a plan only if its sheets have the wrong shape, or the simulated book breaks a rule
+  above. No plan can crash it, short of running out of memory.
+- The command writes no result until a plan has passed, and the plan that it draws is one that did.
+
+**Proved of the planner,** whenever it returns a plan or a refusal.
+- A plan is for the book that was asked for, and folds each signature as offered. If a sequence was
+  given, it has exactly that sequence.
+- Otherwise, no mix of the offered sizes leaves fewer blanks, or as few with fewer signatures.
+- A sequence is refused exactly when one of its sizes isn't offered, a size is offered twice, the pages
+  or the blanks don't fit, or it has more than 2^48 positions.
+- If it picks the mix and refuses the book, then either a size was offered twice, or no plan from those
+  schemes would pass the check, even one made by hand.
 
 **Only tested.**
-- That the simulation does what paper does. It's compared with the traditional octavo, and on generated
-  folds with a separate model that turns paper in three dimensions.
+- That the simulation puts the faces in the order that paper does, and turns them as paper does. The
+  proofs of "in order and upright" stop at the simulated book. It's compared with traditional
+  impositions, and with a separate model that folds, nests and gathers paper in three dimensions, on
+  generated books with up to six folds and three sheets to a signature.
 - That folds are refused exactly when trimming would cut a leaf loose, by the same model.
-- That `front`, `after-N` and `back` stand for the right gaps between pages.
-- That the planner uses the chosen mix, and finds a plan whenever the blanks fit.
-- Reading and writing plans, the list of pages, and the command, on books of up to a million pages.
+- That the planner's layout always passes the check, so that it doesn't panic.
+- Which of the allowed places each blank goes to, and which of several equally good mixes wins.
+- That a rejection names the first mistake, and its position.
+- All text: reading options and plans, drawing the sheets, and printing the list. On generated books,
+  sheets that are printed from the list are folded by the paper model, and the drawing is compared with
+  the list.
+- The exit codes, and the command on books of up to a million pages.
