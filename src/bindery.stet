@@ -2,7 +2,6 @@
 // knows nothing of how the pages were placed, or of what they should be.
 part proofs/bindery
 
-import arrays
 import ./folding { Layer, Piece }
 import ./plans { Grid, Position, Rotation, Sheet, Side, Signature, Slot, sheets_in, slot_at }
 import ./schemes { Edge, Scheme }
@@ -58,6 +57,8 @@ pub fn bind(signatures: [Signature]) -> List<Face> {
 
   var faces = List<Face>(), first_sheet = 1
   for index, signature in signatures {
+    // Every sheet so far has added faces, so the sheets' numbers can't overflow.
+    invariant 1 <= first_sheet <= faces.size + 1
     invariant first_sheet == sheets_in(signatures[..index]) + 1
     invariant faces.size == signatures[..index].sum(each => each.scheme.size)
     invariant every each in signatures[..index] { each.has_right_shape() }
@@ -76,7 +77,7 @@ pub fn bind(signatures: [Signature]) -> List<Face> {
 }
 
 // This comes before any folding, so a short plan that names a vast scheme costs nothing.
-fn check_shape(signature: Signature, number: Int, first_sheet: Int) {
+fn check_shape(signature: Signature, number: Int, first_sheet: Size) {
   claim succeeds == signature.has_right_shape()
 
   scheme = signature.scheme
@@ -99,7 +100,7 @@ fn fits(grid: Grid, scheme: Scheme) -> Bool {
 
 // Trimming cuts every crease but the spine, which makes each layer a leaf. The reader sees its
 // upper face, and then turns it to see the lower one.
-fn read_signature(signature: Signature, number: Int, first_sheet: Int) -> List<Face> {
+fn read_signature(signature: Signature, number: Int, first_sheet: Size) -> List<Face> {
   proved require signature.has_right_shape()
   claim result.size == signature.scheme.size
   claim every at: Position {
@@ -146,7 +147,7 @@ fn read_signature(signature: Signature, number: Int, first_sheet: Int) -> List<F
 fn read_leaf(
   signature: Signature,
   number: Int,
-  first_sheet: Int,
+  first_sheet: Size,
   sheet: Int,
   layer: Layer,
 ) -> (Face, Face) {
@@ -165,29 +166,39 @@ fn read_leaf(
   claim result.0.shows(signature.slot_at(result.0.printed_at, first_sheet))
   claim result.1.shows(signature.slot_at(result.1.printed_at, first_sheet))
 
-  [upper, lower] = arrays.map([true, false], is_upper => {
-    side: Side = if layer.is_front_up() == is_upper { :front } else { :back }
+  (
+    read_face(signature, number, first_sheet, sheet, layer, is_upper: true),
+    read_face(signature, number, first_sheet, sheet, layer, is_upper: false),
+  )
+}
 
-    // The front lay face down, so its columns ran from right to left on the table.
-    column = if side is :front { signature.scheme.columns - 1 - layer.column } else { layer.column }
-    slot: Slot = match signature.sheets[sheet].side(side)[layer.row][column] {
-      :blank => :blank
-      :page(page, printed) =>
-        :page(page, as_read(printed, side, layer, signature.scheme.spine(), is_upper))
-    }
+fn read_face(
+  signature: Signature,
+  number: Int,
+  first_sheet: Size,
+  sheet: Int,
+  layer: Layer,
+  is_upper: Bool,
+) -> Face {
+  scheme = signature.scheme
+  side: Side = if layer.is_front_up() == is_upper { :front } else { :back }
 
-    printed_at = Position {
-      signature: number,
-      sheet: first_sheet + sheet,
-      side,
-      row: layer.row + 1,
-      column: column + 1,
-    }
+  // The front lay face down, so its columns ran from right to left on the table.
+  column = if side is :front { scheme.columns - 1 - layer.column } else { layer.column }
+  slot: Slot = match signature.sheets[sheet].side(side)[layer.row][column] {
+    :blank => :blank
+    :page(page, printed) => :page(page, as_read(printed, side, layer, scheme.spine(), is_upper))
+  }
 
-    Face { printed_at, slot }
-  })
+  printed_at = Position {
+    signature: number,
+    sheet: first_sheet + sheet,
+    side,
+    row: layer.row + 1,
+    column: column + 1,
+  }
 
-  (upper, lower)
+  Face { printed_at, slot }
 }
 
 // Opens each folded sheet at its spine, and puts the next one inside. Returns the layers from the
