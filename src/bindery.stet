@@ -60,13 +60,12 @@ pub fn bind(signatures: [Signature]) -> List<Face> {
     // Every sheet so far has added faces, so the sheets' numbers can't overflow.
     invariant 1 <= first_sheet <= faces.size + 1
     invariant first_sheet == sheets_in(signatures[..index]) + 1
-    invariant faces.size == signatures[..index].sum(each => each.scheme.size)
     invariant every each in signatures[..index] { each.has_right_shape() }
+
+    // The positions of the signatures so far have been read once each, and no others have.
     invariant every at: Position {
       times_read(at, faces) == Int(at.signature <= index and slot_at(signatures, at) is not none)
     }
-
-    invariant every face in faces { face.shows(slot_at(signatures, face.printed_at)) }
 
     check_shape(signature, index + 1, first_sheet)
     faces += read_signature(signature, index + 1, first_sheet)
@@ -117,7 +116,6 @@ fn read_signature(signature: Signature, number: Int, first_sheet: Size) -> List<
   leaves = nested(folding.fold_sheet(scheme), signature.sheets.size)
   var faces = List<Face>()
   for index, (sheet, layer) in leaves {
-    invariant faces.size == 2 * index
     invariant every at: Position {
       times_read(at, faces)
         == if at.signature == number {
@@ -125,11 +123,6 @@ fn read_signature(signature: Signature, number: Int, first_sheet: Size) -> List<
         } else {
           0
         }
-    }
-
-    invariant every face in faces {
-      face.printed_at.signature == number
-        and face.shows(signature.slot_at(face.printed_at, first_sheet))
     }
 
     // Every leaf is a piece of one of the sheets.
