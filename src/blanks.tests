@@ -32,6 +32,14 @@ test "every allowed position is used before the blanks are refused" {
   }
 }
 
+test "one blank more than the largest maximum is refused like any other" {
+  most = 1 << 48
+  expect pad(Book(5, [Allowance { place: :back, maximum: most }]), most + 1) fails TooManyBlanks {
+    spare: most + 1,
+    allowed: most,
+  }
+}
+
 // Hands out the blanks a pair or one at a time, as NOTES.md describes. Returns how many go after
 // each page, or none if they don't fit.
 fn dealt(book: Book, spare: Int) -> List<Int>? {
