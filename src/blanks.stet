@@ -14,6 +14,7 @@ pub TooManyBlanks is Shown {
 
 // Returns the book's page numbers in reading order, with a none for each of the spare positions.
 pub fn pad(book: Book, spare: Size) -> List<Count?> {
+  claim never panics
   claim succeeds == book.has_room_for(spare)
   claim if succeeds {
     result.size == book.page_count + spare and result.count(page => page is none) == spare
