@@ -73,7 +73,7 @@ fn share_out(book: Book, spare: Size) -> Map<Int, Int> {
       or every each in in_order[index..] { is_within(0, each, blanks_after, book) }
 
     edit blanks = blanks_after.get(gap(allowance, book)) else panic("every place has its pairs")
-    if left > 0 and book.allows_blanks(blanks + 1, gap(allowance, book)) {
+    if left > 0 and allowance.maximum != blanks {
       blanks += 1
       left -= 1
     }
