@@ -34,7 +34,7 @@ expect_exit 0 "$PROGRAM" --help
 expect_text out usage
 
 # Lost output: on a full disk, with no standard output, and in a pipe whose reader has gone.
-for command in 'plan 11 -s 4=left' 'plan 11 -s 4=left --list' 'check book.plan'; do
+for command in 'plan 11 -s 4=left' 'plan 11 -s 4=left --list' 'check book.plan' --help; do
   for redirection in '> /dev/full' '>&-'; do
     expect_exit 3 sh -c "\"\$PROGRAM\" $command $redirection"
     expect_text err 'impose: the output is incomplete'
