@@ -11,6 +11,12 @@ import ./plans { Plan }
 import ./schemes { Scheme }
 import ./verification { Verified }
 
+// Any other way to print would end the program with a code of its own if the output were lost.
+// The last two claims keep cli from printing.
+claim never uses Stdout except [io.write_stdout, cli.read, cli.report]
+claim before cli.read<Command>(prints_help: prints) { not prints }
+claim before cli.report(e) { e.reason is not :help }
+
 // Places a book's pages on sheets that fold into signatures.
 type Command =
   | plan(PlanOptions)    // plan a book, and print its sheets
@@ -109,6 +115,8 @@ fn run(command: Command) {
 }
 
 fn main() -> u8 {
+  claim if io.write_stdout failed _ { result == 3 }
+
   command = cli.read<Command>("impose") catch e { return cli.report(e) }
   run(command) catch failure {
     return io.report(failure.cause.exit_code, "impose: {system.unquoted_line(failure.message)}")
