@@ -27,4 +27,4 @@
 - Rows and columns count from 1 at the top left of the side that you're looking at.
 - A rejection names one mistake: a sheet of the wrong shape if there is one, or else the first that a reader would meet.
 - Only memory limits a book's size, at about 120 MB for a million pages in octavos. The command exits with 102 if it runs out.
-- A pipe whose reader stops early, as with `| head`, counts as lost output: the command says so, and exits with 3. Only `--help` differs, and exits with 101 on a full disk.
+- A pipe whose reader stops early, as with `| head`, counts as lost output: the command says so, and exits with 3.

@@ -45,7 +45,7 @@ You can edit it, and check it again:
 | `--list` | Prints each page's signature, sheet, side, row, column and clockwise rotation. `check` takes it too. |
 
 The exit code is 1 for a rejected plan, 2 for input that can't be read or a request that can't be
-met, and 3 if some of a plan, a list or a summary was lost, as on a full disk or in a closed pipe.
+met, and 3 if some of the output was lost, as on a full disk or in a closed pipe.
 
 ## Describing folds
 

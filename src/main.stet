@@ -93,7 +93,7 @@ fn summary(verified: Verified) -> Text {
   "ok: {pages} in order and upright, {blanks} (allowed: {allowed}), {bundles}\n"
 }
 
-fn run(command: Command) {
+fn run(command: Command) -> u8 {
   // Nothing is printed until a plan has passed, and the sheets that are drawn are that plan's.
   claim before io.write_stdout(_) { verification.verify returned _ }
   claim before plan_text.write(drawn) { verification.verify(drawn) returned _ }
@@ -109,18 +109,29 @@ fn run(command: Command) {
     }
   }
 
+  print(output)
+}
+
+// Returns the exit code.
+fn print(output: Str) -> u8 {
   io.write_stdout(output) catch e {
-    fail Failure { cause: :output_lost, message: "the output is incomplete: {e}" }
+    return report(Failure { cause: :output_lost, message: "the output is incomplete: {e}" })
   }
+
+  0
+}
+
+fn report(failure: Failure) -> u8 {
+  io.report(failure.cause.exit_code, "impose: {system.unquoted_line(failure.message)}")
 }
 
 fn main() -> u8 {
   claim if io.write_stdout failed _ { result == 3 }
 
-  command = cli.read<Command>("impose") catch e { return cli.report(e) }
-  run(command) catch failure {
-    return io.report(failure.cause.exit_code, "impose: {system.unquoted_line(failure.message)}")
+  command = cli.read<Command>("impose", prints_help: false) catch e {
+    if e.reason is not :help { return cli.report(e) }
+    return print(e.help.map(line => "{line}\n").join(""))
   }
 
-  0
+  run(command) catch failure { report(failure) }
 }
