@@ -97,6 +97,15 @@ test "a request that can't be met prints no plan" with scenarios {
   })
 }
 
+test "a second list of places or sizes doesn't silently replace the first" with scenarios {
+  with_tool(() => {
+    expect run_command("plan 2 -s 4=left --blanks front:2 --blanks back")
+      == failure(2, "--blanks was given twice (see --help)")
+    expect run_command("plan 8 -s 4=left -s 8=top,left --sequence 4 --sequence 8")
+      == failure(2, "--sequence was given twice (see --help)")
+  })
+}
+
 test "a new plan and a saved one list the same pages" with scenarios {
   with_tool(() => {
     listed = run_command("plan 11 -s 8=top,left -s 4=left --list")
