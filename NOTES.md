@@ -23,6 +23,7 @@
 - Among mixes that are equally good, thicker signatures win, and they come first in the book.
 - Pairs of blanks fill the allowed places in the order that they're listed. Single blanks that are left over go as late in the book as they can.
 - A place for blanks can be listed only once, and after the last page is the same place as the back.
+- `--blanks` and `--sequence` each take one list, and are refused if they're given twice.
 - In a plan's text, signatures and sheets are numbered in order from 1 through the whole book, and a sheet's front comes before its back. `#` starts a comment, and spacing doesn't matter.
 - Rows and columns count from 1 at the top left of the side that you're looking at.
 - A rejection names one mistake: a sheet of the wrong shape if there is one, or else the first that a reader would meet.

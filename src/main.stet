@@ -128,7 +128,7 @@ fn report(failure: Failure) -> u8 {
 fn main() -> u8 {
   claim if io.write_stdout failed _ { result == 3 }
 
-  command = cli.read<Command>("impose", prints_help: false) catch e {
+  command = cli.read<Command>("impose", reject_repeats: true, prints_help: false) catch e {
     if e.reason is not :help { return cli.report(e) }
     return print(e.help.map(line => "{line}\n").join(""))
   }
