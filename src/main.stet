@@ -17,6 +17,10 @@ claim never uses Stdout except [io.write_stdout, cli.read, cli.report]
 claim before cli.read<Command>(prints_help: prints) { not prints }
 claim before cli.report(e) { e.reason is not :help }
 
+// Nothing but the help is printed until a plan has passed, and only such a plan is drawn.
+claim before io.write_stdout(_) { verification.verify returned _ or cli.read<Command> failed _ }
+claim before plan_text.write(drawn) { verification.verify(drawn) returned _ }
+
 // Places a book's pages on sheets that fold into signatures.
 type Command =
   | plan(PlanOptions)    // plan a book, and print its sheets
@@ -93,12 +97,8 @@ fn summary(verified: Verified) -> Text {
   "ok: {pages} in order and upright, {blanks} (allowed: {allowed}), {bundles}\n"
 }
 
-fn run(command: Command) -> u8 {
-  // Nothing is printed until a plan has passed, and the sheets that are drawn are that plan's.
-  claim before io.write_stdout(_) { verification.verify returned _ }
-  claim before plan_text.write(drawn) { verification.verify(drawn) returned _ }
-
-  output = match command {
+fn run(command: Command) -> Text {
+  match command {
     :plan(options) => {
       verified = make_plan(options)
       if options.list { listing.write(verified) } else { plan_text.write(verified.plan) }
@@ -108,8 +108,6 @@ fn run(command: Command) -> u8 {
       if options.list { listing.write(verified) } else { summary(verified) }
     }
   }
-
-  print(output)
 }
 
 // Returns the exit code.
@@ -133,5 +131,6 @@ fn main() -> u8 {
     return print(e.help.map(line => "{line}\n").join(""))
   }
 
-  run(command) catch failure { report(failure) }
+  output = run(command) catch failure { return report(failure) }
+  print(output)
 }
