@@ -37,6 +37,10 @@ pub Misprint is Shown {
 // Fails with a `bindery.ShapeError` or a `Misprint` if the plan wouldn't make its book.
 pub fn verify(plan: Plan) -> Verified {
   claim never panics
+  claim succeeds
+    == ((every signature in plan.signatures { signature.has_right_shape() })
+      and reads_correctly(plan.book, bindery.bind(plan.signatures)))
+
   claim if succeeds {
     result.plan == plan and result.faces == bindery.bind(plan.signatures)
   }
