@@ -50,6 +50,8 @@ pub ParseError is Shown {
 
 // Reads a plan, without verifying it.
 pub fn parse(text: Str) -> Plan {
+  claim never panics
+
   var parser = Parser { lines: text.trim_prefix("\u{feff}").lines() }
   parser.advance()
   book = parser.book()
@@ -66,8 +68,13 @@ type Parser {
   sheets_read: Size = 0,
 }
 
+// Each sheet takes at least a line, so their count can't overflow.
+spec fn Parser.can_count_sheet(self) -> Bool { @words.is_empty() or @sheets_read < @line_number }
+
 // Moves to the next line that has more than a comment.
 fn Parser.advance(edit self) {
+  claim @words.is_empty() or @line_number > old @line_number
+
   @words.clear()
   while @words.is_empty() and @line_number < @lines.size {
     (content, _) = @lines[@line_number].cut('#')
@@ -99,6 +106,9 @@ fn Parser.book(edit self) -> Book {
 // A binder gathers signatures and sheets by their numbers, while the check takes them as they're
 // listed. So the numbers have to run in order, or the two would make different books.
 fn Parser.signature(edit self, number: Int) -> Signature {
+  proved require @can_count_sheet()
+  claim if succeeds { @can_count_sheet() }
+
   heading = "signature {number}"
   folds = @after(heading) else fail @error("expected {heading}, with its size and folds")
   scheme = Scheme.parse(folds) catch e { fail @error("{e}") }
@@ -106,6 +116,8 @@ fn Parser.signature(edit self, number: Int) -> Signature {
 
   var sheets = List<Sheet>()
   while @words is [first, ..] and first != "signature" {
+    invariant @can_count_sheet()
+
     @sheets_read += 1
     front = @grid(:front)
     sheets.push(Sheet { front, back: @grid(:back) })
@@ -115,6 +127,8 @@ fn Parser.signature(edit self, number: Int) -> Signature {
 }
 
 fn Parser.grid(edit self, side: Side) -> Grid {
+  claim if succeeds { @words.is_empty() or @line_number > old @line_number }
+
   heading = "sheet {@sheets_read} {side.name}"
   if @words.join(" ") != heading { fail @error("expected {heading}") }
   @advance()
