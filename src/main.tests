@@ -1,5 +1,7 @@
 // These tests run the real main on a simulated machine.
+import sim
 import server/scenarios { CommandResult, run_command, start_command, write_file }
+import ./samples { any_schemes, any_strict_book }
 
 fn with_tool(scene: fn()) { scenarios.run(main, autostart: false, scene) }
 
@@ -47,6 +49,40 @@ test "the binder's sequence and blank places are followed" with scenarios {
   with_tool(() => {
     plan = run_command("plan 10 -s 8=top,left -s 4=left --sequence 4,8 --blanks front").stdout
     expect plan.contains("signature 1 4=left\nsheet 1 front\n     2^  blank\n")
+  })
+}
+
+// The planner's claims begin after the options are read, so this follows a request all the way.
+test "any request gets just the book that it asks for, or is refused" (_seed: u64) with scenarios {
+  book = any_strict_book()
+  offered = any_schemes()
+  var sequence = List<Scheme>(), positions = 0
+  while positions < book.page_count or Sim.below(3) == 1 {
+    scheme = sim.one_of(offered)
+    positions += scheme.size
+    sequence.push(scheme)
+  }
+
+  spare = positions - book.page_count
+  places = books.format_allowances(book.allowances)
+  schemes = offered.map(scheme => "-s {scheme}").join(" ")
+  sizes = sequence.map(scheme => "{scheme.size}").join(",")
+  with_tool(() => {
+    planned = run_command("plan {book.page_count} {schemes} --blanks {places} --sequence {sizes}")
+    if book.allowances.sum(allowance => allowance.maximum else spare) < spare {
+      expect planned.exit_code == 2 and planned.stdout == ""
+      return
+    }
+
+    plan = plan_text.parse(planned.stdout)
+    expect plan.book == book and plan.signatures.map(signature => signature.scheme) == sequence
+
+    pages = book.page_count.with_noun("page", "pages")
+    blanks = spare.with_noun("blank", "blanks")
+    signatures = sequence.size.with_noun("signature", "signatures")
+    expect run_command("check -", input: planned.stdout) == CommandResult {
+      stdout: "ok: {pages} in order and upright, {blanks} (allowed: {places}), {signatures}\n",
+    }
   })
 }
 
