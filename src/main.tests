@@ -101,6 +101,14 @@ test "an edit that spoils the book is rejected, with its position" with scenario
       == failure(1, "rejected: signature 2 needs 2 sheets, but has 1")
     expect check_edited("pages 11\nblanks back", "pages 12\nblanks after-11")
       == failure(1, "rejected: the book ends before page 12")
+    expect check_edited("blank     9^", "12^ 9^") == failure(
+      1,
+      "rejected: sheet 2 front, row 1, column 1: page 12 comes after the book's last page",
+    )
+    expect check_edited("8^     1^", "8^ blank") == failure(
+      1,
+      "rejected: sheet 1 front, row 2, column 2: more blanks come before page 1 than are allowed",
+    )
   })
 }
 
@@ -130,6 +138,19 @@ test "a request that can't be met prints no plan" with scenarios {
       == failure(2, "--sequence: expected sizes, such as 16,8,16")
     expect run_command("plan 5 -s 4=left --sequence 4")
       == failure(2, "the signatures hold 4 pages, but the book has 5")
+    expect run_command("plan 5 -s 4=left --sequence 8")
+      == failure(2, "no folds are given for size 8")
+    expect run_command("plan 5 -s 4=left -s 4=top")
+      == failure(2, "the folds for size 4 are given more than once")
+  })
+}
+
+test "a gatefold is refused, in a request or in an edited plan" with scenarios {
+  with_tool(() => {
+    gatefold = "8=left:1,right:1,left"
+    why = "fold 2 makes a leaf that isn't held at the spine, and would fall out when trimmed"
+    expect run_command("plan 8 -s {gatefold}") == failure(2, "--signature {gatefold}: {why}")
+    expect check_edited("8=top,left", gatefold) == failure(2, "line 6: {why}")
   })
 }
 
