@@ -2,9 +2,9 @@
 
 ## Open questions
 - **How does the binder say where blanks may go?** The spec doesn't say. Here they name places (the front, the back, or after a page), each with an optional maximum. If they name none, blanks go only at the back.
-- **Must odd pages be right-hand pages?** The spec doesn't ask for it, so the check doesn't either. The planner adds blanks two at a time where it can, but an odd number of them at the front does put page 1 on the left.
+- **Must odd pages be right-hand pages?** The spec doesn't ask for it, so the check doesn't either. The planner adds blanks two at a time where it can, but an odd number of them at the front does put page 1 on the left. That can happen even where it's avoidable: 13 pages in an octavo with `--blanks back:2,front:2` get one blank at the front and two at the back, though two and one are allowed. The alternative is to keep odd pages on the right whenever the places allow it, whatever order they're listed in.
 - **Who picks the mix of signatures?** "The signature sizes" could be the sizes on offer, or the book's exact sequence. Both work: the planner picks from the sizes unless it's given the sequence.
-- **What is an edited plan checked against?** The page count, blank places and folds that the plan itself states. Someone who edits those has described another book.
+- **What is an edited plan checked against?** The page count, blank places and folds that the plan itself states. Someone who edits those has described another book, so a plan passes if its last page is blanked and its `pages` line is lowered too. The summary repeats the count and the places. The alternative is for `check` to be given them separately.
 
 ## Rules that must always hold
 1. Every page of my book is printed exactly once.
@@ -18,14 +18,14 @@
 ## Other rules
 - Books are bound on the left. If the last fold is `top` or `bottom`, the pages are printed sideways on the sheet, and come out upright.
 - A signature's sheets are folded one by one and then nested, not stacked and folded together.
-- A signature is sewn through its last fold, and every other crease is trimmed off. So a gatefold is refused, and every size is a multiple of 4.
+- A signature is sewn through its last fold, and every other crease is trimmed off. So a gatefold is refused, and every size is a multiple of 4. In a plan's text, such folds count as input that can't be read, with exit code 2.
 - A request gives each size one sequence of folds. An edited plan may fold two signatures of one size differently.
 - Among mixes that are equally good, thicker signatures win, and they come first in the book.
 - Pairs of blanks fill the allowed places in the order that they're listed. Single blanks that are left over go as late in the book as they can.
 - A place for blanks can be listed only once, and after the last page is the same place as the back.
 - `--blanks` and `--sequence` each take one list, and are refused if they're given twice.
-- In a plan's text, signatures and sheets are numbered in order from 1 through the whole book, and a sheet's front comes before its back. `#` starts a comment, and spacing doesn't matter.
+- In a plan's text, signatures and sheets are numbered in order from 1 through the whole book, and a sheet's front comes before its back. `#` starts a comment. Blank lines, and extra spaces between words or around `=` and `,`, don't matter, but a word such as `4v` or `front:2` can't have a space in it.
 - Rows and columns count from 1 at the top left of the side that you're looking at.
 - A rejection names one mistake: a sheet of the wrong shape if there is one, or else the first that a reader would meet.
-- Only memory limits a book's size, at about 120 MB for a million pages in octavos. The command exits with 102 if it runs out.
+- Only memory limits a book's size, at about 120 MB for a million pages in octavos, or 480 MB with `--list`. The command exits with 102 if it runs out. Time grows with a sheet's size times its number of folds, so a zigzag of 8,000 folds takes several seconds.
 - A pipe whose reader stops early, as with `| head`, counts as lost output: the command says so, and exits with 3.

@@ -113,9 +113,12 @@ panic and return nothing.
   rotation that the flat sheet has there.
 
 **Proved of the check and the command.**
-- The check refuses a plan only if its sheets have the wrong shape, or the simulated book breaks a rule
-  above. No plan can crash it, short of running out of memory.
-- The command writes no result until a plan has passed, and the plan that it draws is one that did.
+- The check passes a plan exactly when its sheets have the right shape and the simulated book keeps the
+  rules above. Which text can be read as a plan, and which folds are accepted, is only tested.
+- No plan can crash the check, and no text can crash the reading of one, short of running out of memory.
+- Apart from its help, the command writes nothing to standard output until a plan has passed, and the
+  plan that it draws is one that did.
+- If writing to standard output fails, the exit code is 3.
 
 **Proved of the planner,** whenever it returns a plan or a refusal.
 - A plan is for the book that was asked for, and folds each signature as offered. If a sequence was
@@ -138,4 +141,5 @@ panic and return nothing.
 - All text: reading options and plans, drawing the sheets, and printing the list. On generated books,
   sheets that are printed from the list are folded by the paper model, and the drawing is compared with
   the list.
-- The exit codes, and the command on books of up to a million pages.
+- That the command hands the planner the request that was typed, on generated requests.
+- The other exit codes, and the command on books of up to a million pages.
