@@ -60,6 +60,8 @@ pub fn bind(signatures: [Signature]) -> List<Face> {
     // Every sheet so far has added faces, so the sheets' numbers can't overflow.
     invariant 1 <= first_sheet <= faces.size + 1
     invariant first_sheet == sheets_in(signatures[..index]) + 1
+
+    // A signature of the wrong shape would have ended the loop.
     invariant every each in signatures[..index] { each.has_right_shape() }
 
     // The positions of the signatures so far have been read once each, and no others have.
