@@ -52,6 +52,86 @@ test "the binder's sequence and blank places are followed" with scenarios {
   })
 }
 
+// Checks all that a request prints, apart from the two comments that begin every plan.
+fn expect_plan(request: Str, sheets: Str) {
+  comments = mixed_plan.lines()[..2].join("\n")
+  expect run_command("plan {request}") == CommandResult { stdout: "{comments}\n{sheets}" }
+}
+
+test "page 1 stays on the right when the back is listed first and could fill up" with scenarios {
+  with_tool(() => {
+    expect_plan(
+      "13 -s 16=right,top,left --blanks back:2,front:2",
+      """
+        pages 13
+        blanks back:2,front:2
+
+        signature 1 16=right,top,left
+        sheet 1 front
+             3v    10v     7v     6v
+             2^    11^  blank  blank
+        sheet 1 back
+             5v     8v     9v     4v
+          blank    13^    12^     1^
+
+        """,
+    )
+
+    expect run_command("plan 13 -s 16=right,top,left --blanks back:1,front:1")
+      == failure(2, "the signatures leave 3 blanks, but the book allows 2")
+  })
+}
+
+test "the place that's listed first gets as many blanks as the pages' sides allow" with scenarios {
+  with_tool(() => {
+    expect_plan(
+      "5 -s 8=top,left -s 4=left --sequence 4,8 --blanks back:4,after-2:2,front",
+      """
+        pages 5
+        blanks back:4,after-2:2,front
+
+        signature 1 4=left
+        sheet 1 front
+             2^  blank
+        sheet 1 back
+          blank     1^
+
+        signature 2 8=top,left
+        sheet 2 front
+             5v     4v
+          blank  blank
+        sheet 2 back
+             3v  blank
+          blank  blank
+
+        """,
+    )
+
+    expect_plan(
+      "5 -s 12=left --blanks back,front",
+      """
+        pages 5
+        blanks back,front
+
+        signature 1 12=left
+        sheet 1 front
+          blank     1^
+        sheet 1 back
+             2^  blank
+        sheet 2 front
+          blank     3^
+        sheet 2 back
+             4^  blank
+        sheet 3 front
+          blank     5^
+        sheet 3 back
+          blank  blank
+
+        """,
+    )
+  })
+}
+
 // The planner's claims begin after the options are read, so this follows a request all the way.
 test "any request gets just the book that it asks for, or is refused" (_seed: u64) with scenarios {
   book = any_strict_book()

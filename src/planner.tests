@@ -15,6 +15,11 @@ test "the binder may choose the sequence" {
   expect signatures.size == 3 and signatures[..2] == [octavo(), folio(17, 18, 19, 20)]
 }
 
+test "page 1 is on the right in octavos with four blanks at the back and any at the front" {
+  faces = plan(book_of(each(64..=400), "back:4,front"), [octavo().scheme]).faces
+  expect faces.find_where(face => face.slot is :page(1, _)) is some(index) and index % 2 == 0
+}
+
 test "a request that can't be met is refused" {
   book = book_of(17, "back:2")
   offered = octavo_and_folio()
