@@ -40,41 +40,77 @@ test "one blank more than the largest maximum is refused like any other" {
   }
 }
 
-// Hands out the blanks a pair or one at a time, as NOTES.md describes. Returns how many go after
-// each page, or none if they don't fit.
-fn dealt(book: Book, spare: Int) -> List<Int>? {
-  var maximums = List.filled(book.page_count + 1, 0), listed = List<Int>()
-  for allowance in book.allowances {
+// Lists every way to share the blanks among the places, as a count for each in its listed order.
+fn sharings(allowances: [Allowance], spare: Int) -> List<List<Int>> {
+  first = allowances.first() else return if spare == 0 { [[]] } else { [] }
+  var found = List<List<Int>>()
+  for blanks in 0..=min(spare, first.maximum else spare) {
+    for rest in sharings(allowances[1..], spare - blanks) { found.push([blanks] + rest) }
+  }
+
+  found
+}
+
+// The book's faces from front to back, with a none for each blank.
+fn faces_of(book: Book, sharing: [Int]) -> List<Count?> {
+  var runs = List.filled(book.page_count + 1, 0)
+  for index, allowance in book.allowances {
     page: Int = match allowance.place {
       :front => 0
       :after(number) => number
       :back => book.page_count
     }
 
-    maximums[page] = allowance.maximum else spare
-    listed.push(page)
+    runs[page] = sharing[index]
   }
 
-  var counts = List.filled(book.page_count + 1, 0)
-  while counts.sum() + 2 <= spare {
-    page = listed.first_where(each => counts[each] + 2 <= maximums[each]) else break
-    counts[copy page] += 2
+  var faces = List<Count?>()
+  for page, blanks in runs {
+    if page > 0 { faces.push(page) }
+    faces.grow_by(blanks, none)
   }
 
-  while counts.sum() < spare {
-    page = try listed.filter(each => counts[each] < maximums[each]).max()
-    counts[page] += 1
-  }
-
-  counts
+  faces
 }
 
-test "any book's blanks go where dealing them out by hand would put them" (_seed: u64) {
-  book = any_strict_book()
-  spare = Sim.below(16)
-  if dealt(book, spare) is some(counts) {
-    expect pad(book, spare).split_where(page => page is not none).map(run => run.size) == counts
+// How many pages a reader passes before meeting one on the wrong side.
+fn pages_on_their_sides(faces: [Count?]) -> Int {
+  var is_on_right = true, passed = 0
+  for face in faces {
+    if face is some(page) {
+      if is_on_right != (page % 2 == 1) { break }
+      passed += 1
+    }
+
+    is_on_right = not is_on_right
+  }
+
+  passed
+}
+
+// The best sharing keeps the most pages on their sides, and then favors the places listed first.
+fn expect_best_sharing(book: Book, spare: Size) {
+  ranked = sharings(book.allowances, spare)
+    .map(sharing => { (pages_on_their_sides(faces_of(book, sharing)), sharing) })
+
+  if ranked.max() is some((_, best)) {
+    expect pad(book, spare) == faces_of(book, best)
   } else {
     expect pad(book, spare) fails TooManyBlanks { .. }
   }
+}
+
+test "any book gets the best of all the ways to share its blanks" (_seed: u64) {
+  expect_best_sharing(any_strict_book(), Sim.below(16))
+}
+
+test "three places get the best sharing, whatever their order and maximums" {
+  var places = ["front", "after-2", each("after-4", "back")].map(place => {
+    "{place}{each("", ":1", ":2", ":3", ":4")}"
+  })
+
+  places.swap(0, each(0..3))
+  places.swap(1, each(1..3))
+  book = Book(5, books.parse_allowances(places.join(",")))
+  for spare in 0..=13 { expect_best_sharing(book, spare) }
 }

@@ -1,10 +1,11 @@
 // What a reader can count on in any verified book, worded without the rule that `verify` applies.
 import ./bindery { Face }
 import ./books { Allowance, Book, Place }
+import ./counts { Count }
 import ./planner
 import ./plans { Position, slot_at }
 import ./schemes { Scheme }
-import ./verification { Verified, pages_in }
+import ./verification { Verified, keeps_sides, pages_in }
 
 spec fn copies_of(page: Int, faces: [Face]) -> Int {
   faces.count(face => face.slot is :page(number, _) and number == page)
@@ -117,4 +118,26 @@ pub proof fn a_refused_book_has_no_plan(verified: Verified, offered: [Scheme]) {
 
   verification.blanks_fit(verified)
   prove planner.can_be_met(verified.plan.book, offered, planner.sequence_of(verified.plan))
+}
+
+// However far any plan from the same schemes keeps the pages on their own sides, even one made by
+// hand, so does the planner's.
+pub proof fn no_plan_keeps_sides_longer(other: Verified, offered: [Scheme], page: Int) {
+  require planner.uses_only(other.plan, offered), keeps_sides(other.faces, page)
+  claim if planner.plan(other.plan.book, offered) returns planned {
+    keeps_sides(planned.faces, page)
+  }
+}
+
+// The same holds with a sequence, against any plan that has as many positions or more.
+pub proof fn no_plan_keeps_sides_longer_in_a_sequence(
+  other: Verified,
+  offered: [Scheme],
+  sizes: [Count],
+  page: Int,
+) {
+  require other.faces.size >= sizes.sum(), keeps_sides(other.faces, page)
+  claim if planner.plan_sequence(other.plan.book, offered, sizes) returns planned {
+    keeps_sides(planned.faces, page)
+  }
 }

@@ -104,6 +104,16 @@ spec fn belongs_at(book: Book, faces: [Face], index: Int) -> Bool {
   }
 }
 
+// The first face is on the right, and they alternate from there. Up to and including that page, odd
+// pages are on the right and even ones are on the left.
+pub spec fn keeps_sides(faces: [Face], last_page: Int) -> Bool {
+  every index, face in faces {
+    if face.slot is :page(number, _) and number <= last_page {
+      (index % 2 == 0) == (number % 2 == 1)
+    }
+  }
+}
+
 pub spec fn pages_in(faces: [Face]) -> Int { faces.count(face => face.slot is not :blank) }
 
 spec fn trailing_blanks(faces: [Face]) -> Int {
