@@ -2,7 +2,6 @@
 
 ## Open questions
 - **How does the binder say where blanks may go?** The spec doesn't say. Here they name places (the front, the back, or after a page), each with an optional maximum. If they name none, blanks go only at the back.
-- **Must odd pages be right-hand pages?** The spec doesn't ask for it, so the check doesn't either. The planner adds blanks two at a time where it can, but an odd number of them at the front does put page 1 on the left. That can happen even where it's avoidable: 13 pages in an octavo with `--blanks back:2,front:2` get one blank at the front and two at the back, though two and one are allowed. The alternative is to keep odd pages on the right whenever the places allow it, whatever order they're listed in.
 - **Who picks the mix of signatures?** "The signature sizes" could be the sizes on offer, or the book's exact sequence. Both work: the planner picks from the sizes unless it's given the sequence.
 - **What is an edited plan checked against?** The page count, blank places and folds that the plan itself states. Someone who edits those has described another book, so a plan passes if its last page is blanked and its `pages` line is lowered too. The summary repeats the count and the places. The alternative is for `check` to be given them separately.
 
@@ -14,6 +13,7 @@
 5. No leaf falls out when I trim the book.
 6. I'm never handed a plan that hasn't passed the folding simulation, and a plan that I edit is held to the same check.
 7. A plan that would make a correct book isn't refused.
+8. If the places that I allow can keep every odd page on the right, the planner's plan does, whatever order I list them in.
 
 ## Other rules
 - Books are bound on the left. If the last fold is `top` or `bottom`, the pages are printed sideways on the sheet, and come out upright.
@@ -21,7 +21,8 @@
 - A signature is sewn through its last fold, and every other crease is trimmed off. So a gatefold is refused, and every size is a multiple of 4. In a plan's text, such folds count as input that can't be read, with exit code 2.
 - A request gives each size one sequence of folds. An edited plan may fold two signatures of one size differently.
 - Among mixes that are equally good, thicker signatures win, and they come first in the book.
-- Pairs of blanks fill the allowed places in the order that they're listed. Single blanks that are left over go as late in the book as they can.
+- The first face of the bound book is on the right, and the faces alternate from there, blanks included. A page is on the wrong side if it's odd and on the left, or even and on the right.
+- If no sharing of the blanks keeps every page on its own side, the book is still planned, and the first page on the wrong side comes as late as it can. Among equally good sharings, the place that's listed first gets as many blanks as it can, then the second, and so on.
 - A place for blanks can be listed only once, and after the last page is the same place as the back.
 - `--blanks` and `--sequence` each take one list, and are refused if they're given twice.
 - In a plan's text, signatures and sheets are numbered in order from 1 through the whole book, and a sheet's front comes before its back. `#` starts a comment. Blank lines, and extra spaces between words or around `=` and `,`, don't matter, but a word such as `4v` or `front:2` can't have a space in it.

@@ -44,6 +44,10 @@ You can edit it, and check it again:
 | `--blanks front:2,after-12,back` | Says where blanks may go, and after a colon, at most how many. The default is `back`, and `none` allows none. |
 | `--list` | Prints each page's signature, sheet, side, row, column and clockwise rotation. `check` takes it too. |
 
+The planner shares out the blanks so that odd pages are on the right and even ones are on the left, or
+else so that the first page on the wrong side comes as late as it can. As far as that allows, it fills
+the places in the order that you list them.
+
 The exit code is 1 for a rejected plan, 2 for input that can't be read or a request that can't be
 met, and 3 if some of the output was lost, as on a full disk or in a closed pipe.
 
@@ -100,7 +104,8 @@ plans.
 
 **Checked on every call.** Every plan, new or edited, goes through the simulation. That's the only way
 to get a `Verified`. The planner's layout isn't proved: if it ever failed the check, the planner would
-panic and return nothing.
+panic and return nothing. It would do the same if the simulated book had its blanks anywhere but where
+the planner chose to put them.
 
 **Proved of every plan that passes,** new or edited. Most of these are stated in src/proved.stet.
 - Each page of the book is printed exactly once on the flat sheets, and no other page is.
@@ -124,6 +129,10 @@ panic and return nothing.
 - A plan is for the book that was asked for, and folds each signature as offered. If a sequence was
   given, it has exactly that sequence.
 - Otherwise, no mix of the offered sizes leaves fewer blanks, or as few with fewer signatures.
+- However far a plan from the same schemes could keep odd pages on the right and even ones on the left,
+  even one made by hand, the planner's does too. With a sequence, that's against any plan with at least
+  as many positions. The sharing of the blanks is proved, and that the layout follows it is checked on
+  every call.
 - A sequence is refused exactly when one of its sizes isn't offered, a size is offered twice, the pages
   or the blanks don't fit, or it has more than 2^48 positions.
 - If it picks the mix and refuses the book, then either a size was offered twice, or no plan from those
@@ -136,7 +145,8 @@ panic and return nothing.
   generated books with up to six folds and three sheets to a signature.
 - That folds are refused exactly when trimming would cut a leaf loose, by the same model.
 - That the planner's layout always passes the check, so that it doesn't panic.
-- Which of the allowed places each blank goes to, and which of several equally good mixes wins.
+- Which of several equally good mixes wins, and which of several equally good sharings of the blanks.
+  The sharing is compared with the best of all that are possible, on small and generated books.
 - That a rejection names the first mistake, and its position.
 - All text: reading options and plans, drawing the sheets, and printing the list. On generated books,
   sheets that are printed from the list are folded by the paper model, and the drawing is compared with

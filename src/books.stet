@@ -103,6 +103,20 @@ pub spec fn Book.total_of_maximums(self) -> Int {
   @allowances.sum(allowance => allowance.maximum else 0)
 }
 
+// Whether the places could take this many blanks, and leave the pages up to that one on their own
+// sides. Each place before that page has to take an even number.
+pub spec fn Book.can_keep_sides(self, blanks: Int, last_page: Int) -> Bool {
+  (blanks % 2 == 0
+      or any allowance in @allowances { allowance.place.after_page(@page_count) >= last_page })
+    and ((any allowance in @allowances { allowance.maximum is none })
+      or blanks <= @allowances.sum(allowance => @room_keeping_sides(allowance, last_page)))
+}
+
+pub spec fn Book.room_keeping_sides(self, allowance: Allowance, last_page: Int) -> Int {
+  maximum = allowance.maximum else return 0
+  if allowance.place.after_page(@page_count) < last_page { maximum / 2 * 2 } else { maximum }
+}
+
 pub fn Book.allows_blanks(self, blanks: Count, after_page: Int) -> Bool {
   claim result == @permits(blanks, after_page)
 

@@ -49,6 +49,8 @@ pub fn plan(book: Book, offered: [Scheme]) -> Verified {
     }
   }
 
+  claim if succeeds { keeps_sides_if_possible(result) }
+
   // If it refuses, no other sequence would have worked.
   claim if fails {
     every other: List<Count> { not can_be_met(book, offered, other) }
@@ -63,6 +65,7 @@ pub fn plan_sequence(book: Book, offered: [Scheme], sizes: [Count]) -> Verified 
   claim succeeds == can_be_met(book, offered, sizes)
   claim if succeeds { result.plan.book == book and uses_only(result.plan, offered) }
   claim if succeeds { sequence_of(result.plan) == sizes }
+  claim if succeeds { keeps_sides_if_possible(result) }
 
   sequence = schemes_for(sizes, offered)
   pages = blanks.pad(book, spare_positions(book.page_count, sizes))
@@ -75,9 +78,16 @@ pub fn plan_sequence(book: Book, offered: [Scheme], sizes: [Count]) -> Verified 
   }
 
   // Every bad request has been refused by now, so only a bug could fail this.
-  verification.verify(Plan { book, signatures }) catch e {
+  verified = verification.verify(Plan { book, signatures }) catch e {
     panic("the planner's own plan failed the folding simulation: {e}")
   }
+
+  // The check would pass a layout that moved a blank to another allowed place.
+  if verified.faces.map(face => face.slot.page_number()) != pages {
+    panic("the planner's own plan has its blanks in the wrong places")
+  }
+
+  verified
 }
 
 fn schemes_for(sizes: [Count], offered: [Scheme]) -> List<Scheme> {
@@ -123,6 +133,18 @@ pub spec fn can_be_met(book: Book, offered: [Scheme], sizes: [Count]) -> Bool {
 spec fn names_one_scheme_each(sizes: [Count], offered: [Scheme]) -> Bool {
   offered.all_distinct(scheme => scheme.size)
     and every size in sizes { sizes_of(offered).has(size) }
+}
+
+// A page is on its own side unless no sharing of the blanks could keep every page up to it on
+// theirs.
+pub spec fn keeps_sides_if_possible(verified: Verified) -> Bool {
+  book = verified.plan.book
+  every index, face in verified.faces {
+    if face.slot is :page(number, _)
+        and book.can_keep_sides(verified.faces.size - book.page_count, number) {
+      index % 2 != number % 2
+    }
+  }
 }
 
 pub spec fn uses_only(plan: Plan, offered: [Scheme]) -> Bool {

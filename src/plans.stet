@@ -14,6 +14,10 @@ pub table Rotation | degrees: Int | arrow: Str {
 
 pub type Slot = blank | page(number: Count, rotation: Rotation)
 
+pub fn Slot.page_number(self) -> Count? {
+  if self is :page(number, _) { number } else { none }
+}
+
 pub type Side = front | back
 
 // One side of a sheet as you look at it: rows from the top, each with its slots from the left.

@@ -127,6 +127,11 @@ pub proof fn no_plan_keeps_sides_longer(other: Verified, offered: [Scheme], page
   claim if planner.plan(other.plan.book, offered) returns planned {
     keeps_sides(planned.faces, page)
   }
+
+  if planner.plan(other.plan.book, offered) returns planned {
+    prove planner.sequence_of(planned.plan).sum() <= planner.sequence_of(other.plan).sum()
+    keeps_sides_as_long(planned, other, page)
+  }
 }
 
 // The same holds with a sequence, against any plan that has as many positions or more.
@@ -139,5 +144,24 @@ pub proof fn no_plan_keeps_sides_longer_in_a_sequence(
   require other.faces.size >= sizes.sum(), keeps_sides(other.faces, page)
   claim if planner.plan_sequence(other.plan.book, offered, sizes) returns planned {
     keeps_sides(planned.faces, page)
+  }
+
+  if planner.plan_sequence(other.plan.book, offered, sizes) returns planned {
+    keeps_sides_as_long(planned, other, page)
+  }
+}
+
+proof fn keeps_sides_as_long(planned: Verified, other: Verified, page: Int) {
+  require planner.keeps_sides_if_possible(planned), keeps_sides(other.faces, page)
+  require planned.plan.book == other.plan.book, planned.faces.size <= other.faces.size
+  claim keeps_sides(planned.faces, page)
+
+  verification.faces_are_even(planned)
+  verification.faces_are_even(other)
+  spec book = other.plan.book
+  prove every number in 1..min(page, book.page_count) + 1 {
+    book.can_keep_sides(other.faces.size - book.page_count, number)
+  } by {
+    verification.sides_can_be_kept(other, number)
   }
 }

@@ -3,7 +3,7 @@ part proofs/verification
 
 import ./bindery { Face }
 import ./books { Book }
-import ./plans { Plan, Position, Rotation }
+import ./plans { Plan, Position, Rotation, Signature }
 
 // A plan that has passed, with the faces of its trimmed book from front to back. Only `verify`
 // makes one.

@@ -45,3 +45,57 @@ proof fn one_more_page(blanks_after: Map<Int, Int>, page: Int) {
   claim blanks_before(blanks_after.entry_list(), page + 1)
     == blanks_before(blanks_after.entry_list(), page) + (blanks_after.get(page) else 0)
 }
+
+spec fn share_of(allowance: Allowance, blanks_after: Map<Int, Int>, book: Book) -> Int {
+  blanks_after.get(gap(allowance, book)) else 0
+}
+
+spec fn has_all_its_pairs(allowance: Allowance, blanks_after: Map<Int, Int>, book: Book) -> Bool {
+  allowance.maximum is some(maximum) and share_of(allowance, blanks_after, book) >= maximum / 2 * 2
+}
+
+// A place has an odd share only if it's the last and the total is odd, or else if there's no room
+// for another pair anywhere, or for another blank from that place on.
+spec fn is_odd_only_if_forced(blanks_after: Map<Int, Int>, book: Book, spare: Int) -> Bool {
+  every odd in book.allowances {
+    if share_of(odd, blanks_after, book) % 2 == 1 {
+      (spare % 2 == 1 and every each in book.allowances { gap(each, book) <= gap(odd, book) })
+        or every each in book.allowances {
+          has_all_its_pairs(each, blanks_after, book)
+            and if gap(each, book) >= gap(odd, book) { is_within(0, each, blanks_after, book) }
+        }
+    }
+  }
+}
+
+proof fn even_if_possible(blanks_after: Map<Int, Int>, book: Book, spare: Int, page: Int) {
+  require is_share(blanks_after, book, book.allowances.size), blanks_after.values().sum() == spare
+  require is_odd_only_if_forced(blanks_after, book, spare)
+  claim if book.can_keep_sides(spare, page) {
+    blanks_before(blanks_after.entry_list(), page) % 2 == 0
+  }
+
+  even_or_over(blanks_after, book, page, book.allowances.size)
+}
+
+// Among the first `count` places, an odd share before the page uses room that keeping its side
+// would have left empty.
+proof fn even_or_over(blanks_after: Map<Int, Int>, book: Book, page: Int, count: Int) {
+  require is_share(blanks_after, book, book.allowances.size), 0 <= count <= book.allowances.size
+
+  spec places = book.allowances[..count]
+  spec has_odd = any each in places {
+    gap(each, book) < page and share_of(each, blanks_after, book) % 2 == 1
+  }
+
+  claim has_odd or blanks_before(blanks_after.entry_list()[..count], page) % 2 == 0
+  claim if every each in places {
+    share_of(each, blanks_after, book) >= book.room_keeping_sides(each, page)
+      and each.maximum is not none
+  } {
+    blanks_after.values()[..count].sum()
+      >= places.sum(each => book.room_keeping_sides(each, page)) + Int(has_odd)
+  }
+
+  if count > 0 { even_or_over(blanks_after, book, page, count - 1) }
+}
