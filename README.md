@@ -89,6 +89,10 @@ fn main() {
     Console.print("{placement.slot}: {placement.position}")
   }
 
+  if verified.first_on_wrong_side() is some(page) {
+    Console.print("page {page} is on the wrong side")
+  }
+
   var edited = copy verified.plan
   edited.signatures[0].sheets[0].front[0].swap(0, 1)
   _ = verification.verify(edited) catch e { Console.print("rejected: {e}") }
@@ -116,6 +120,8 @@ the planner chose to put them.
   where `front`, `after-N` or `back` allows them, and within each maximum.
 - `listing.placements` gives every position once, in the simulated book's order, with the page and
   rotation that the flat sheet has there.
+- `first_on_wrong_side` gives the simulated book's first page that's odd and on the left, or even and on
+  the right, and none exactly when there's no such page.
 
 **Proved of the check and the command.**
 - The check passes a plan exactly when its sheets have the right shape and the simulated book keeps the

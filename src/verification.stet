@@ -3,6 +3,7 @@ part proofs/verification
 
 import ./bindery { Face }
 import ./books { Book }
+import ./counts { Count }
 import ./plans { Plan, Position, Rotation, Signature }
 
 // A plan that has passed, with the faces of its trimmed book from front to back. Only `verify`
@@ -11,6 +12,21 @@ pub type Verified { pub readonly plan: Plan, pub readonly faces: List<Face> }
   claim reads_correctly(@plan.book, @faces)
   claim bindery.reads_each_slot_once(@plan.signatures, @faces)
   claim @faces.size == @plan.signatures.sum(signature => signature.scheme.size)
+
+// Returns the first page that's odd and on the left, or even and on the right. A plan can pass with
+// such a page, since the book's places for blanks may allow nothing better.
+pub fn Verified.first_on_wrong_side(self) -> Count? {
+  claim (result is none) == keeps_sides(@faces, @plan.book.page_count)
+  claim if result is some(page) {
+    keeps_sides(@faces, page - 1) and not keeps_sides(@faces, page)
+  }
+
+  for index, face in @faces {
+    if face.slot is :page(number, _) and index % 2 == number % 2 { return number }
+  }
+
+  none
+}
 
 // The first mistake that a reader would meet.
 pub type Misprint =

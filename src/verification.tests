@@ -67,6 +67,17 @@ test "blanks pass only where they're allowed, and up to each maximum" {
   expect verify_book(2, "back:1", [folio(1, 2, 0, 0)]) fails Misprint.forbidden_blank(_, 2)
 }
 
+test "a plan with a page on the wrong side passes, and names the first" {
+  expect verify_book(2, "front", [folio(0, 0, 1, 2)]).first_on_wrong_side() is none
+  expect verify_book(3, "back", [folio(1, 2, 3, 0)]).first_on_wrong_side() is none
+  expect verify_book(3, "front,back", [folio(0, 1, 2, 3)]).first_on_wrong_side() == 1
+  expect verify_book(3, "after-1", [folio(1, 0, 2, 3)]).first_on_wrong_side() == 2
+  expect verify_book(3, "after-2", [folio(1, 2, 0, 3)]).first_on_wrong_side() == 3
+
+  // The second blank puts page 2 back on its own side.
+  expect verify_book(2, "front,after-1", [folio(0, 1, 0, 2)]).first_on_wrong_side() == 1
+}
+
 // Draws a planned book, after one or two slips or harmless changes by hand.
 fn any_edited_plan() -> Plan {
   verified = planner.plan(any_book(), any_schemes())
