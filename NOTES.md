@@ -14,6 +14,7 @@
 6. I'm never handed a plan that hasn't passed the folding simulation, and a plan that I edit is held to the same check.
 7. A plan that would make a correct book isn't refused.
 8. If the places that I allow can keep every odd page on the right, the planner's plan does, whatever order I list them in.
+9. The command warns me exactly when a plan that passes has a page on the wrong side.
 
 ## Other rules
 - Books are bound on the left. If the last fold is `top` or `bottom`, the pages are printed sideways on the sheet, and come out upright.
@@ -23,6 +24,7 @@
 - Among mixes that are equally good, thicker signatures win, and they come first in the book.
 - The first face of the bound book is on the right, and the faces alternate from there, blanks included. A page is on the wrong side if it's odd and on the left, or even and on the right.
 - If no sharing of the blanks keeps every page on its own side, the book is still planned, and the first page on the wrong side comes as late as it can. Among equally good sharings, the place that's listed first gets as many blanks as it can, then the second, and so on.
+- The warning about sides comes after the output, and is given even if the output was lost. If the warning itself can't be written, nothing else changes.
 - A place for blanks can be listed only once, and after the last page is the same place as the back.
 - `--blanks` and `--sequence` each take one list, and are refused if they're given twice.
 - In a plan's text, signatures and sheets are numbered in order from 1 through the whole book, and a sheet's front comes before its back. `#` starts a comment. Blank lines, and extra spaces between words or around `=` and `,`, don't matter, but a word such as `4v` or `front:2` can't have a space in it.

@@ -48,6 +48,12 @@ The planner shares out the blanks so that odd pages are on the right and even on
 else so that the first page on the wrong side comes as late as it can. As far as that allows, it fills
 the places in the order that you list them.
 
+A plan isn't rejected for its sides. If one passes with a page on the wrong side, `plan` and `check` name
+the first such page on standard error, and their output and exit code are the same as ever:
+
+    $ ./impose plan 3 -s 4=left --blanks front > book.plan
+    impose: warning: page 1 comes out on the left
+
 The exit code is 1 for a rejected plan, 2 for input that can't be read or a request that can't be
 met, and 3 if some of the output was lost, as on a full disk or in a closed pipe.
 
@@ -129,6 +135,8 @@ the planner chose to put them.
 - No plan can crash the check, and no text can crash the reading of one, short of running out of memory.
 - Apart from its help, the command writes nothing to standard output until a plan has passed, and the
   plan that it draws is one that did.
+- It warns exactly when a plan has passed with a page on the wrong side, once, and of the first such
+  page. Writing that line, with the side that it names, is only tested.
 - If writing to standard output fails, the exit code is 3.
 
 **Proved of the planner,** whenever it returns a plan or a refusal.

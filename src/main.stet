@@ -97,15 +97,19 @@ fn summary(verified: Verified) -> Text {
   "ok: {pages} in order and upright, {blanks} (allowed: {allowed}), {bundles}\n"
 }
 
-fn run(command: Command) -> Text {
+type Output { text: Text, first_on_wrong_side: Count? }
+
+fn run(command: Command) -> Output {
   match command {
     :plan(options) => {
       verified = make_plan(options)
-      if options.list { listing.write(verified) } else { plan_text.write(verified.plan) }
+      text = if options.list { listing.write(verified) } else { plan_text.write(verified.plan) }
+      Output { text, first_on_wrong_side: verified.first_on_wrong_side() }
     }
     :check(options) => {
       verified = check_plan(options.file)
-      if options.list { listing.write(verified) } else { summary(verified) }
+      text = if options.list { listing.write(verified) } else { summary(verified) }
+      Output { text, first_on_wrong_side: verified.first_on_wrong_side() }
     }
   }
 }
@@ -123,8 +127,22 @@ fn report(failure: Failure) -> u8 {
   io.report(failure.cause.exit_code, "impose: {system.unquoted_line(failure.message)}")
 }
 
+fn warn_of_wrong_side(page: Count) {
+  side = if page % 2 == 1 { "left" } else { "right" }
+  Log.line("impose: warning: page {page} comes out on the {side}")
+}
+
 fn main() -> u8 {
   claim if io.write_stdout failed _ { result == 3 }
+
+  // It warns exactly when a plan has passed with a page on the wrong side, and only of the first.
+  claim every verification.verify returned verified {
+    if verified.first_on_wrong_side() is not none { warn_of_wrong_side.calls.size == 1 }
+  }
+
+  claim before warn_of_wrong_side(page) {
+    any verification.verify returned verified { verified.first_on_wrong_side() == page }
+  }
 
   command = cli.read<Command>("impose", reject_repeats: true, prints_help: false) catch e {
     if e.reason is not :help { return cli.report(e) }
@@ -132,5 +150,9 @@ fn main() -> u8 {
   }
 
   output = run(command) catch failure { return report(failure) }
-  print(output)
+  exit_code = print(output.text)
+
+  // This comes last, so that a long plan doesn't push it off the screen.
+  if output.first_on_wrong_side is some(page) { warn_of_wrong_side(page) }
+  exit_code
 }

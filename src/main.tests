@@ -1,6 +1,7 @@
 // These tests run the real main on a simulated machine.
 import sim
 import server/scenarios { CommandResult, run_command, start_command, write_file }
+import ./paper
 import ./samples { any_schemes, any_strict_book }
 
 fn with_tool(scene: fn()) { scenarios.run(main, autostart: false, scene) }
@@ -53,9 +54,9 @@ test "the binder's sequence and blank places are followed" with scenarios {
 }
 
 // Checks all that a request prints, apart from the two comments that begin every plan.
-fn expect_plan(request: Str, sheets: Str) {
+fn expect_plan(request: Str, sheets: Str, stderr: Str = "") {
   comments = mixed_plan.lines()[..2].join("\n")
-  expect run_command("plan {request}") == CommandResult { stdout: "{comments}\n{sheets}" }
+  expect run_command("plan {request}") == CommandResult { stdout: "{comments}\n{sheets}", stderr }
 }
 
 test "page 1 stays on the right when the back is listed first and could fill up" with scenarios {
@@ -132,6 +133,111 @@ test "the place that's listed first gets as many blanks as the pages' sides allo
   })
 }
 
+fn warning(page: Int, side: Str) -> Text {
+  "impose: warning: page {page} comes out on the {side}\n"
+}
+
+test "a page that has to be on the wrong side comes as late as it can, with a warning"
+    with scenarios {
+  with_tool(() => {
+    expect_plan(
+      "13 -s 16=right,top,left --blanks after-12:2,front:2",
+      """
+        pages 13
+        blanks after-12:2,front:2
+
+        signature 1 16=right,top,left
+        sheet 1 front
+             3v    10v     7v     6v
+             2^    11^    13^  blank
+        sheet 1 back
+             5v     8v     9v     4v
+          blank  blank    12^     1^
+
+        """,
+      warning(13, "left"),
+    )
+
+    expect_plan(
+      "3 -s 4=left --blanks front",
+      """
+        pages 3
+        blanks front
+
+        signature 1 4=left
+        sheet 1 front
+             3^  blank
+        sheet 1 back
+             1^     2^
+
+        """,
+      warning(1, "left"),
+    )
+
+    expect_plan(
+      "6 -s 8=top,left --blanks front:1,after-3:1,back:1",
+      """
+        pages 6
+        blanks front:1,after-3:1,back:1
+
+        signature 1 8=top,left
+        sheet 1 front
+             4v  blank
+          blank     1^
+        sheet 1 back
+             3v     5v
+             2^     6^
+
+        """,
+      warning(4, "right"),
+    )
+  })
+}
+
+// Its places would have allowed page 1 on the right.
+const left_handed_plan = """
+  # ^ > v < point to the head of each page. Turn a sheet left to right to see its back.
+  # Fold it with its back up. Nest a signature's sheets with the first outermost.
+  pages 13
+  blanks back:2,front:2
+
+  signature 1 16=right,top,left
+  sheet 1 front
+       4v    11v     8v     7v
+       3^    12^  blank  blank
+  sheet 1 back
+       6v     9v    10v     5v
+       1^  blank    13^     2^
+
+  """
+
+test "a saved plan with page 1 on the left passes, with a warning" with scenarios {
+  with_tool(() => {
+    write_file("old.plan", left_handed_plan)
+    expect run_command("check old.plan") == CommandResult {
+      stdout: "ok: 13 pages in order and upright, 3 blanks (allowed: back:2,front:2), 1 signature\n",
+      stderr: warning(1, "left"),
+    }
+  })
+}
+
+test "a rejected plan gets no warning about its sides" with scenarios {
+  with_tool(() => {
+    expect run_command("check -", input: left_handed_plan.replace("13^", "13v"))
+      == failure(1, "rejected: sheet 1 back, row 2, column 3: page 13 comes out upside down")
+  })
+}
+
+// Turns the leaves of the folded paper, each with its right-hand face and then its left-hand one.
+fn warning_for(plan: Plan) -> Text {
+  for leaf in paper.read_book(plan.signatures).chunks(2) {
+    if leaf[0].slot is :page(number, _) and number % 2 == 0 { return warning(number, "right") }
+    if leaf[1].slot is :page(number, _) and number % 2 == 1 { return warning(number, "left") }
+  }
+
+  ""
+}
+
 // The planner's claims begin after the options are read, so this follows a request all the way.
 test "any request gets just the book that it asks for, or is refused" (_seed: u64) with scenarios {
   book = any_strict_book()
@@ -148,20 +254,29 @@ test "any request gets just the book that it asks for, or is refused" (_seed: u6
   schemes = offered.map(scheme => "-s {scheme}").join(" ")
   sizes = sequence.map(scheme => "{scheme.size}").join(",")
   with_tool(() => {
-    planned = run_command("plan {book.page_count} {schemes} --blanks {places} --sequence {sizes}")
+    request = "plan {book.page_count} {schemes} --blanks {places} --sequence {sizes}"
+    planned = run_command(request)
     if book.allowances.sum(allowance => allowance.maximum else spare) < spare {
       expect planned.exit_code == 2 and planned.stdout == ""
+      expect not planned.stderr.contains("warning")
       return
     }
 
     plan = plan_text.parse(planned.stdout)
     expect plan.book == book and plan.signatures.map(signature => signature.scheme) == sequence
 
+    stderr = warning_for(plan)
+    listed = run_command("{request} --list")
+    expect (planned.exit_code, planned.stderr) == (0, stderr)
+    expect (listed.exit_code, listed.stderr) == (0, stderr)
+    expect run_command("check - --list", input: planned.stdout) == listed
+
     pages = book.page_count.with_noun("page", "pages")
     blanks = spare.with_noun("blank", "blanks")
     signatures = sequence.size.with_noun("signature", "signatures")
     expect run_command("check -", input: planned.stdout) == CommandResult {
       stdout: "ok: {pages} in order and upright, {blanks} (allowed: {places}), {signatures}\n",
+      stderr,
     }
   })
 }

@@ -46,6 +46,19 @@ done
 expect_text err 'impose: the output is incomplete'
 expect_text err 'exit code 3.'
 
+# A warning comes even if the output is lost, and a lost warning changes nothing else.
+expect_exit 3 sh -c '"$PROGRAM" plan 3 -s 4=left --blanks front > /dev/full'
+expect_text err 'impose: warning: page 1 comes out on the left'
+
+expect_exit 0 "$PROGRAM" plan 1003 -s 4=left --blanks after-1001
+expect_text err 'impose: warning: page 1002 comes out on the right'
+mv out warned.plan
+mkfifo unread
+for redirection in '2> /dev/full' '2>&-' '3<> unread 2> unread 3<&-'; do
+  expect_exit 0 sh -c "\"\$PROGRAM\" plan 1003 -s 4=left --blanks after-1001 $redirection"
+  cmp out warned.plan
+done
+
 # A million pages: in many signatures, in one signature of many sheets, and on one vast sheet.
 six_folds=top,left,top,left,top,left
 for scheme in 16=right,top,left 1000000=left "1048576=left,$six_folds,$six_folds,$six_folds"; do
