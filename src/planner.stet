@@ -83,8 +83,10 @@ pub fn plan_sequence(book: Book, offered: [Scheme], sizes: [Count]) -> Verified 
   }
 
   // The check would pass a layout that moved a blank to another allowed place.
-  if verified.faces.map(face => face.slot.page_number()) != pages {
-    panic("the planner's own plan has its blanks in the wrong places")
+  for index, face in verified.faces {
+    if face.slot.page_number() != pages[index] {
+      panic("the planner's own plan has its blanks in the wrong places")
+    }
   }
 
   verified
