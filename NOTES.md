@@ -1,9 +1,7 @@
 # Notes
 
 ## Open questions
-- **How does the binder say where blanks may go?** The spec doesn't say. Here they name places (the front, the back, or after a page), each with an optional maximum. If they name none, blanks go only at the back.
-- **Who picks the mix of signatures?** "The signature sizes" could be the sizes on offer, or the book's exact sequence. Both work: the planner picks from the sizes unless it's given the sequence.
-- **What is an edited plan checked against?** The page count, blank places and folds that the plan itself states. Someone who edits those has described another book, so a plan passes if its last page is blanked and its `pages` line is lowered too. The summary repeats the count and the places. The alternative is for `check` to be given them separately.
+None.
 
 ## Rules that must always hold
 1. Every page of my book is printed exactly once.
@@ -17,6 +15,9 @@
 9. The command warns me exactly when a plan that passes has a page on the wrong side.
 
 ## Other rules
+- The binder names the places for blanks (the front, the back, or after a page), each with an optional maximum. The default is the back.
+- The planner picks the mix of signatures from the sizes on offer, unless it's given a sequence.
+- An edited plan is checked against the page count, places and folds that it states itself. So it passes if its last page is blanked and its `pages` line is lowered too. The summary repeats the count and the places.
 - Books are bound on the left. If the last fold is `top` or `bottom`, the pages are printed sideways on the sheet, and come out upright.
 - A signature's sheets are folded one by one and then nested, not stacked and folded together.
 - A signature is sewn through its last fold, and every other crease is trimmed off. So a gatefold is refused, and every size is a multiple of 4. In a plan's text, such folds count as input that can't be read, with exit code 2.
