@@ -158,7 +158,7 @@ the planner chose to put them.
   impositions, and with a separate model that folds, nests and gathers paper in three dimensions, on
   generated books with up to six folds and three sheets to a signature.
 - That folds are refused exactly when trimming would cut a leaf loose, by the same model.
-- That the planner's layout always passes the check, so that it doesn't panic.
+- That the planner's layout always passes the check and follows the sharing, so that it doesn't panic.
 - Which of several equally good mixes wins, and which of several equally good sharings of the blanks.
   The sharing is compared with the best of all that are possible, on small and generated books.
 - That a rejection names the first mistake, and its position.
