@@ -13,6 +13,9 @@ None.
 7. A plan that would make a correct book isn't refused.
 8. If the places that I allow can keep every odd page on the right, the planner's plan does, whatever order I list them in.
 9. The command warns me exactly when a plan that passes has a page on the wrong side.
+10. No measured page crosses a crease, leaves its sheet or overlaps another.
+11. The two faces of each leaf are measured exactly back to back.
+12. Folded and gathered, with each leaf pushed out by its depth times the thickness, all pages line up at head, foot and fore-edge, whatever the mix of signatures.
 
 ## Other rules
 - The binder names the places for blanks (the front, the back, or after a page), each with an optional maximum. The default is the back.
@@ -31,5 +34,9 @@ None.
 - In a plan's text, signatures and sheets are numbered in order from 1 through the whole book, and a sheet's front comes before its back. `#` starts a comment. Blank lines, and extra spaces between words or around `=` and `,`, don't matter, but a word such as `4v` or `front:2` can't have a space in it.
 - Rows and columns count from 1 at the top left of the side that you're looking at.
 - A rejection names one mistake: a sheet of the wrong shape if there is one, or else the first that a reader would meet.
+- `measure` reads its options before the plan, so a bad length exits with 2 even if the plan would be rejected. A length may have leading zeros, but no sign, and `4,5,6` and `148x210` can't have spaces in them.
+- A blank has no rotation of its own, so it's measured the way up that the folds would need a page to be, even in a signature that's all blanks.
+- Measurements are never rounded, however large. Centring a sheet can give them a fourth decimal place.
+- If a sheet doesn't fit the paper, the warning about sides comes after that message.
 - Only memory limits a book's size, at about 120 MB for a million pages in octavos, or 480 MB with `--list`. The command exits with 102 if it runs out. Time grows with a sheet's size times its number of folds, so a zigzag of 8,000 folds takes several seconds.
 - A pipe whose reader stops early, as with `| head`, counts as lost output: the command says so, and exits with 3.
