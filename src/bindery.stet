@@ -115,7 +115,7 @@ fn read_signature(signature: Signature, number: Int, first_sheet: Size) -> List<
   }
 
   scheme = signature.scheme
-  leaves = nested(folding.fold_sheet(scheme), signature.sheets.size)
+  leaves = leaves_of(signature)
   var faces = List<Face>()
   for index, (sheet, layer) in leaves {
     invariant every at: Position {
@@ -194,6 +194,11 @@ fn read_face(
   }
 
   Face { printed_at, slot }
+}
+
+// Returns the folded signature's leaves from the top down, each with the index of its sheet.
+pub fn leaves_of(signature: Signature) -> List<(Int, Layer)> {
+  nested(folding.fold_sheet(signature.scheme), signature.sheets.size)
 }
 
 // Opens each folded sheet at its spine, and puts the next one inside. Returns the layers from the

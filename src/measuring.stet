@@ -1,0 +1,177 @@
+// Works out where each page of a verified plan goes on its sheet, allowing for trim and creep.
+//
+// It places each page on its leaf in the folded signature, and then follows the leaf back to the
+// flat sheet. So it goes by the folds alone, and a blank is measured just as a page is.
+import ./bindery
+import ./lengths { Dimensions, Distance, Length, Trim, distance }
+import ./plans { Grid, Side, Signature, Slot }
+import ./schemes { Edge }
+import ./verification { Verified }
+
+pub data Setup {
+  page: Dimensions,  // when it's upright
+  trim: Trim = Trim {},
+  thickness: Length = 0,
+}
+
+pub data Extent { width: Distance, height: Distance }
+
+// How far something's top left corner is from the paper's, on the side that you're looking at.
+pub data Corner { left: Distance, top: Distance }
+
+// `book` is the size of the trimmed book. The signatures, sheets, rows and columns are in the same
+// order as the plan's.
+pub data Measurements { book: Extent, signatures: List<MeasuredSignature> }
+
+// All of a signature's sheets have the same outline and creases, on both sides.
+pub data MeasuredSignature {
+  corner: Corner,
+  sheet: Extent,
+  page: Extent,                        // the space that one covers, however it's turned
+  vertical_creases: List<Distance>,    // from the paper's left edge
+  horizontal_creases: List<Distance>,  // from its top edge
+  sheets: List<MeasuredSheet>,
+}
+
+pub data MeasuredSheet { front: MeasuredGrid, back: MeasuredGrid }
+pub type MeasuredGrid = List<List<MeasuredSlot>>
+pub data MeasuredSlot { slot: Slot, corner: Corner }
+
+pub fn MeasuredSheet.side(self, side: Side) -> read MeasuredGrid {
+  match side {
+    :front => @front
+    :back => @back
+  }
+}
+
+pub fn measure(verified: Verified, setup: Setup) -> Measurements {
+  creep = distance(setup.thickness) * greatest_depth(verified.plan.signatures)
+  var signatures = List<MeasuredSignature>()
+  for signature in verified.plan.signatures {
+    signatures.push(measure_signature(signature, setup, creep))
+  }
+
+  book = Extent { width: distance(setup.page.width) + creep, height: distance(setup.page.height) }
+  Measurements { book, signatures }
+}
+
+// A signature's deepest leaves are the two in its middle.
+fn greatest_depth(signatures: [Signature]) -> Int {
+  depths = signatures.map(signature => (signature.scheme.size / 2 - 1) / 2)
+  depths.max() else panic("a verified plan has a signature")
+}
+
+fn measure_signature(signature: Signature, setup: Setup, creep: Distance) -> MeasuredSignature {
+  scheme = signature.scheme
+  panel = Panel { setup, creep, spine: scheme.spine() }
+  Extent { width, height } = panel.size()
+  corner = Corner { left: 0, top: 0 }
+  leaves = unfolded_leaves(signature)
+  MeasuredSignature {
+    corner,
+    sheet: Extent { width: width * scheme.columns, height: height * scheme.rows },
+    page: panel.page(),
+    vertical_creases: creases(corner.left, width, scheme.columns),
+    horizontal_creases: creases(corner.top, height, scheme.rows),
+    sheets: List.filled_by(signature.sheets.size, index => MeasuredSheet {
+      front: measure_side(signature.sheets[index].front, :front, leaves[index], panel, corner),
+      back: measure_side(signature.sheets[index].back, :back, leaves[index], panel, corner),
+    }),
+  }
+}
+
+fn creases(edge: Distance, spacing: Distance, panels: Int) -> List<Distance> {
+  List.filled_by(panels - 1, index => edge + spacing * (index + 1))
+}
+
+// What becomes of a panel when its signature is folded.
+type Leaf { depth: Int = 0, is_flipped_sideways: Bool = false, is_flipped_endways: Bool = false }
+
+// Returns each sheet's leaves by row and column, as they lay on the table with its back up.
+fn unfolded_leaves(signature: Signature) -> List<List<List<Leaf>>> {
+  flat = List.filled(signature.scheme.rows, List.filled(signature.scheme.columns, Leaf {}))
+  var sheets = List.filled(signature.sheets.size, flat)
+  leaves = bindery.leaves_of(signature)
+  for index, (sheet, layer) in leaves {
+    sheets[sheet][layer.row][layer.column] = Leaf {
+      depth: min(index, leaves.size - 1 - index),
+      is_flipped_sideways: layer.is_flipped_sideways,
+      is_flipped_endways: layer.is_flipped_endways,
+    }
+  }
+
+  sheets
+}
+
+fn measure_side(
+  grid: Grid,
+  side: Side,
+  leaves: [List<Leaf>],
+  panel: Panel,
+  sheet: Corner,
+) -> MeasuredGrid {
+  Extent { width, height } = panel.size()
+  List.filled_by(grid.size, row => List.filled_by(grid[row].size, column => {
+    // The front lay face down, so its columns ran from right to left on the table.
+    leaf = leaves[row][if side is :front { grid[row].size - 1 - column } else { column }]
+    (left, top) = panel.margins_when_flat(leaf, side)
+    corner = Corner {
+      left: sheet.left + width * column + left,
+      top: sheet.top + height * row + top,
+    }
+
+    MeasuredSlot { slot: grid[row][column], corner }
+  }))
+}
+
+// The part of a sheet that becomes one leaf. `spine` is the edge that it's sewn along, as the
+// folded signature lies on the table.
+type Panel { setup: Setup, creep: Distance, spine: Edge }
+
+fn Panel.size(self) -> Extent {
+  Setup { page, trim, .. } = @setup
+  @turned(
+    width: @creep + distance(page.width) + distance(trim.fore_edge),
+    height: distance(trim.head) + distance(page.height) + distance(trim.foot),
+  )
+}
+
+fn Panel.page(self) -> Extent {
+  @turned(distance(@setup.page.width), distance(@setup.page.height))
+}
+
+// Pages are printed sideways if the spine runs across the sheet.
+fn Panel.turned(self, width: Distance, height: Distance) -> Extent {
+  if @spine.is_vertical() {
+    Extent { width, height }
+  } else {
+    Extent { width: height, height: width }
+  }
+}
+
+// The space to the left of a leaf's page and above it, as the folded signature lies on the table.
+// The head is the next edge clockwise from the spine.
+fn Panel.margins_when_folded(self, depth: Int) -> (Distance, Distance) {
+  trim = @setup.trim
+  pushed_out = distance(@setup.thickness) * depth
+  gap = @creep - pushed_out
+  fore_edge = distance(trim.fore_edge) + pushed_out
+  match @spine {
+    :left => (gap, distance(trim.head))
+    :top => (distance(trim.foot), gap)
+    :right => (fore_edge, distance(trim.foot))
+    :bottom => (distance(trim.head), fore_edge)
+  }
+}
+
+// The same, on one side of the flat sheet. Each time that a leaf is turned over, two opposite
+// margins change places, and the front is turned over once more to be seen.
+fn Panel.margins_when_flat(self, leaf: Leaf, side: Side) -> (Distance, Distance) {
+  (left, top) = @margins_when_folded(leaf.depth)
+  right = @size().width - @page().width - left
+  bottom = @size().height - @page().height - top
+  (
+    if leaf.is_flipped_sideways != (side is :front) { right } else { left },
+    if leaf.is_flipped_endways { bottom } else { top },
+  )
+}

@@ -1,0 +1,56 @@
+import ./planner
+import ./samples { book_of }
+import ./schemes { Scheme }
+
+const small_book = Setup {
+  page: Dimensions { width: 100, height: 150 },
+  trim: Trim { head: 4, fore_edge: 5, foot: 6 },
+  thickness: 0.1,
+}
+
+fn planned(page_count: Int, schemes: [Str]) -> Verified {
+  offered = schemes.map(text => Scheme.parse(text))
+  sizes = offered.map(scheme => scheme.size)
+  planner.plan_sequence(book_of(page_count, "back"), offered, sizes)
+}
+
+fn corners(grid: MeasuredGrid) -> Text {
+  grid.flat_map(row => row.map(each => "{each.corner.left},{each.corner.top}")).join(" ")
+}
+
+test "a quarto's inner leaves have their pages nearer the spine" {
+  Measurements { book, signatures } = measure(planned(7, ["8=top,left"]), small_book)
+  expect book == Extent { width: distance(100.1), height: distance(150) }
+
+  quarto = signatures[0]
+  expect quarto.sheet == Extent { width: distance(210.2), height: distance(320) }
+  expect quarto.vertical_creases == [distance(105.1)]
+  expect quarto.horizontal_creases == [distance(160)]
+  expect corners(quarto.sheets[0].front) == "5.1,6 105.1,6 5,164 105.2,164"
+  expect corners(quarto.sheets[0].back) == "5.1,6 105.1,6 5,164 105.2,164"
+}
+
+test "a thin signature allows for the creep of a thick one that comes later" {
+  Measurements { book, signatures } = measure(planned(20, ["4=left", "16=left"]), small_book)
+  expect book.width == distance(100.3)
+  expect corners(signatures[0].sheets[0].front) == "5,4 105.6,4"
+  expect signatures[1].sheets.map(sheet => corners(sheet.front))
+    == ["5,4 105.6,4", "5.1,4 105.5,4", "5.2,4 105.4,4", "5.3,4 105.3,4"]
+}
+
+test "sideways pages have sideways panels" {
+  folio = measure(planned(4, ["4=top"]), small_book).signatures[0]
+  expect folio.page == Extent { width: distance(150), height: distance(100) }
+  expect folio.sheet == Extent { width: distance(160), height: distance(210) }
+  expect folio.vertical_creases.is_empty() and folio.horizontal_creases == [distance(105)]
+  expect corners(folio.sheets[0].front) == "4,5 4,105"
+  expect corners(folio.sheets[0].back) == "6,5 6,105"
+}
+
+test "a signature that's all blanks is measured as one full of pages is" {
+  schemes = ["4=left", each("8=top,left", "8=left,bottom", "12=left:1,right-under,top")]
+  blank = measure(planned(4, schemes), small_book).signatures[1]
+  full = measure(planned(4 + Scheme.parse(schemes[1]).size, schemes), small_book).signatures[1]
+  side = each(Side.all)
+  expect corners(blank.sheets[0].side(side)) == corners(full.sheets[0].side(side))
+}
