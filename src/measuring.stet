@@ -12,9 +12,15 @@ pub data Setup {
   page: Dimensions,  // when it's upright
   trim: Trim = Trim {},
   thickness: Length = 0,
+  // the stock that each sheet is centred on, or none for the sheet itself
+  paper: Dimensions? = none,
 }
 
 pub data Extent { width: Distance, height: Distance }
+
+pub Extent is Shown {
+  fn text(self) -> Text { "{@width}x{@height}" }
+}
 
 // How far something's top left corner is from the paper's, on the side that you're looking at.
 pub data Corner { left: Distance, top: Distance }
@@ -44,11 +50,19 @@ pub fn MeasuredSheet.side(self, side: Side) -> read MeasuredGrid {
   }
 }
 
+pub data PaperTooSmall { sheet: Int, needs: Extent, paper: Extent }
+
+pub PaperTooSmall is Shown {
+  fn text(self) -> Text { "sheet {@sheet} needs {@needs}, but the paper is {@paper}" }
+}
+
+// Fails with `PaperTooSmall` for the first sheet that's too wide or too high.
 pub fn measure(verified: Verified, setup: Setup) -> Measurements {
   creep = distance(setup.thickness) * greatest_depth(verified.plan.signatures)
-  var signatures = List<MeasuredSignature>()
+  var signatures = List<MeasuredSignature>(), first_sheet = 1
   for signature in verified.plan.signatures {
-    signatures.push(measure_signature(signature, setup, creep))
+    signatures.push(measure_signature(signature, first_sheet, setup, creep))
+    first_sheet += signature.sheets.size
   }
 
   book = Extent { width: distance(setup.page.width) + creep, height: distance(setup.page.height) }
@@ -61,15 +75,21 @@ fn greatest_depth(signatures: [Signature]) -> Int {
   depths.max() else panic("a verified plan has a signature")
 }
 
-fn measure_signature(signature: Signature, setup: Setup, creep: Distance) -> MeasuredSignature {
+fn measure_signature(
+  signature: Signature,
+  first_sheet: Int,
+  setup: Setup,
+  creep: Distance,
+) -> MeasuredSignature {
   scheme = signature.scheme
   panel = Panel { setup, creep, spine: scheme.spine() }
   Extent { width, height } = panel.size()
-  corner = Corner { left: 0, top: 0 }
+  sheet = Extent { width: width * scheme.columns, height: height * scheme.rows }
+  corner = centred(sheet, first_sheet, setup.paper)
   leaves = unfolded_leaves(signature)
   MeasuredSignature {
     corner,
-    sheet: Extent { width: width * scheme.columns, height: height * scheme.rows },
+    sheet,
     page: panel.page(),
     vertical_creases: creases(corner.left, width, scheme.columns),
     horizontal_creases: creases(corner.top, height, scheme.rows),
@@ -78,6 +98,16 @@ fn measure_signature(signature: Signature, setup: Setup, creep: Distance) -> Mea
       back: measure_side(signature.sheets[index].back, :back, leaves[index], panel, corner),
     }),
   }
+}
+
+fn centred(sheet: Extent, number: Int, stock: Dimensions?) -> Corner {
+  Dimensions { width, height } = stock else return Corner { left: 0, top: 0 }
+  paper = Extent { width: distance(width), height: distance(height) }
+  if sheet.width > paper.width or sheet.height > paper.height {
+    fail PaperTooSmall { sheet: number, needs: sheet, paper }
+  }
+
+  Corner { left: (paper.width - sheet.width) / 2, top: (paper.height - sheet.height) / 2 }
 }
 
 fn creases(edge: Distance, spacing: Distance, panels: Int) -> List<Distance> {

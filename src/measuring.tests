@@ -54,3 +54,35 @@ test "a signature that's all blanks is measured as one full of pages is" {
   side = each(Side.all)
   expect corners(blank.sheets[0].side(side)) == corners(full.sheets[0].side(side))
 }
+
+fn on_paper(size: Str) -> Setup { Setup { ..small_book, paper: Dimensions.parse(size) } }
+
+test "each sheet is centred on the paper, to half of the smallest length" {
+  signatures = measure(planned(12, ["4=left", "8=top,left"]), on_paper("220.2x320.001")).signatures
+  expect signatures.map(each => "{each.corner.left},{each.corner.top}") == ["5,80.0005", "5,0.0005"]
+  expect signatures[1].vertical_creases == [distance(110.1)]
+  expect "{signatures[1].horizontal_creases[0]}" == "160.0005"
+  expect corners(signatures[0].sheets[0].back) == "10,84.0005 110.2,84.0005"
+}
+
+test "an exact fit is fine" {
+  quarto = planned(8, ["8=top,left"])
+  expect measure(quarto, on_paper("210.2x320")) == measure(quarto, small_book)
+}
+
+test "the first sheet that's too wide or too high is named, and is never turned to fit" {
+  verified = planned(32, ["12=left", "4=top", "16=top,left"])
+  (paper, sheet, needs) = each(
+    ("210.599x1000", 1, "210.6x160"),
+    ("1000x159.999", 1, "210.6x160"),
+    ("210.6x160", 4, "160x210.6"),
+    ("320x210.6", 5, "210.6x320"),
+  )
+
+  _ = measure(verified, on_paper(paper)) catch e {
+    expect "{e}" == "sheet {sheet} needs {needs}, but the paper is {paper}"
+    return
+  }
+
+  panic("the paper is too small")
+}
