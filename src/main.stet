@@ -4,7 +4,10 @@ import io
 import system
 import ./books { Book }
 import ./counts { Count, parse_count }
+import ./lengths { Dimensions, Trim, parse_length }
 import ./listing
+import ./measurement_text
+import ./measuring { Setup }
 import ./plan_text
 import ./planner
 import ./plans { Plan }
@@ -23,8 +26,9 @@ claim before plan_text.write(drawn) { verification.verify(drawn) returned _ }
 
 // Places a book's pages on sheets that fold into signatures.
 type Command =
-  | plan(PlanOptions)    // plan a book, and print its sheets
-  | check(CheckOptions)  // fold a plan in simulation, and read the book that it makes
+  | plan(PlanOptions)        // plan a book, and print its sheets
+  | check(CheckOptions)      // fold a plan in simulation, and read the book that it makes
+  | measure(MeasureOptions)  // check a plan, and print where each page goes, in millimetres
 
 data PlanOptions {
   pages: Count,           // how many pages the book has
@@ -39,6 +43,14 @@ data CheckOptions {
   list: Bool,            // print a line for each page, in place of the summary
 }
 
+data MeasureOptions {
+  file: cli.FileOrDash,  // the plan, or - for standard input
+  page: Text,  // an upright page's width and height, such as 148x210
+  trim: Text = "3",  // the waste at the head, fore-edge and foot, such as 4,5,6, or one for all
+  thickness: Text = "0",  // the paper's thickness, such as 0.1
+  paper: Text?,  // the stock's width and height, such as 640x450 (default: each sheet's)
+}
+
 Command is cli.Cli
 
 PlanOptions is cli.Cli {
@@ -49,6 +61,14 @@ PlanOptions is cli.Cli {
 }
 
 CheckOptions is cli.Cli { file as "FILE" }
+
+MeasureOptions is cli.Cli {
+  file as "FILE",
+  page as "--page SIZE",
+  trim as "--trim LENGTHS",
+  thickness as "--thickness LENGTH",
+  paper as "--paper SIZE"
+}
 
 table Cause   | exit_code: u8 {
   rejected    | 1
@@ -97,19 +117,51 @@ fn summary(verified: Verified) -> Text {
   "ok: {pages} in order and upright, {blanks} (allowed: {allowed}), {bundles}\n"
 }
 
-type Output { text: Text, first_on_wrong_side: Count? }
+fn bad_length(option: Str, expected: Str) -> Failure {
+  bad_input("{option}: expected {expected} (millimetres up to 10000, with up to three decimals)")
+}
+
+fn read_dimensions(option: Str, text: Str) -> Dimensions {
+  Dimensions.parse(text) else fail bad_length(option, "a width and height above 0, such as 148x210")
+}
+
+fn read_setup(options: MeasureOptions) -> Setup {
+  page = read_dimensions("--page", options.page)
+  trim =
+    Trim.parse(options.trim) else fail bad_length("--trim", "one length or three, such as 4,5,6")
+  thickness =
+    parse_length(options.thickness) else fail bad_length("--thickness", "a length, such as 0.1")
+  var setup = Setup { page, trim, thickness }
+  if options.paper is some(text) { setup.paper = read_dimensions("--paper", text) }
+  setup
+}
+
+// A plan that has passed gets its warning, even if it then turns out not to fit the paper.
+type Output { answer: Answer, first_on_wrong_side: Count? }
+type Answer = text(Text) | refusal(Failure)
+
+fn measurements(verified: Verified, setup: Setup) -> Answer {
+  measured = measuring.measure(verified, setup) catch e { return :refusal(bad_input("{e}")) }
+  :text(measurement_text.write(measured))
+}
 
 fn run(command: Command) -> Output {
   match command {
     :plan(options) => {
       verified = make_plan(options)
       text = if options.list { listing.write(verified) } else { plan_text.write(verified.plan) }
-      Output { text, first_on_wrong_side: verified.first_on_wrong_side() }
+      Output { answer: :text(text), first_on_wrong_side: verified.first_on_wrong_side() }
     }
     :check(options) => {
       verified = check_plan(options.file)
       text = if options.list { listing.write(verified) } else { summary(verified) }
-      Output { text, first_on_wrong_side: verified.first_on_wrong_side() }
+      Output { answer: :text(text), first_on_wrong_side: verified.first_on_wrong_side() }
+    }
+    :measure(options) => {
+      setup = read_setup(options)
+      verified = check_plan(options.file)
+      answer = measurements(verified, setup)
+      Output { answer, first_on_wrong_side: verified.first_on_wrong_side() }
     }
   }
 }
@@ -150,7 +202,10 @@ fn main() -> u8 {
   }
 
   output = run(command) catch failure { return report(failure) }
-  exit_code = print(output.text)
+  exit_code = match output.answer {
+    :text(text) => print(text)
+    :refusal(failure) => report(failure)
+  }
 
   // This comes last, so that a long plan doesn't push it off the screen.
   if output.first_on_wrong_side is some(page) { warn_of_wrong_side(page) }
