@@ -1,5 +1,7 @@
+import ./paper
 import ./planner
-import ./samples { book_of }
+import ./plans { Position, Rotation }
+import ./samples { any_handmade_plan, any_setup, book_of }
 import ./schemes { Scheme }
 
 const small_book = Setup {
@@ -85,4 +87,60 @@ test "the first sheet that's too wide or too high is named, and is never turned 
   }
 
   panic("the paper is too small")
+}
+
+// The space between a page and the crease or the sheet's edge that bounds its panel.
+fn margin(signature: MeasuredSignature, at: Position, edge: Edge) -> Distance {
+  MeasuredSignature { corner, sheet, page, .. } = signature
+  across = [corner.left] + signature.vertical_creases + [corner.left + sheet.width]
+  down = [corner.top] + signature.horizontal_creases + [corner.top + sheet.height]
+  Corner { left, top } = signature.slot(at).corner
+  match edge {
+    :left => left - across[at.column - 1]
+    :right => across[at.column] - left - page.width
+    :top => top - down[at.row - 1]
+    :bottom => down[at.row] - top - page.height
+  }
+}
+
+fn MeasuredSignature.slot(self, at: Position) -> MeasuredSlot {
+  @sheets[at.sheet - 1].side(at.side)[at.row - 1][at.column - 1]
+}
+
+table opposite(edge: Edge) -> Edge {
+  :left   => :right
+  :right  => :left
+  :top    => :bottom
+  :bottom => :top
+}
+
+table head_of(rotation: Rotation) -> Edge {
+  :upright     => :top
+  :head_right  => :right
+  :upside_down => :bottom
+  :head_left   => :left
+}
+
+test "folded as paper in space, the pages keep to their leaves and line up" (_seed: u64) {
+  plan = any_handmade_plan()
+  setup = Setup { ..any_setup(), paper: none }
+  Measurements { book, signatures } = measure(verification.verify(plan), setup)
+  for index, signature in signatures {
+    faces = paper.bindings(plan.signatures[index])
+    for face_index, face in faces {
+      expect Edge.all.all(edge => margin(signature, face.at, edge) >= 0)
+      if signature.slot(face.at).slot is :page(_, rotation) {
+        expect head_of(rotation) == face.head
+      }
+
+      // Every face is in the same place, so each is also back to back with the other on its leaf.
+      pushed_out = distance(setup.thickness) * (min(face_index, faces.size - 1 - face_index) / 2)
+      gap = margin(signature, face.at, face.spine)
+      expect pushed_out + gap + distance(setup.page.width) == book.width
+      expect margin(signature, face.at, opposite(face.spine))
+        == pushed_out + distance(setup.trim.fore_edge)
+      expect margin(signature, face.at, face.head) == distance(setup.trim.head)
+      expect margin(signature, face.at, opposite(face.head)) == distance(setup.trim.foot)
+    }
+  }
 }

@@ -137,6 +137,27 @@ pub fn read_book(signatures: [Signature]) -> List<Face> {
   faces
 }
 
+// Which edges of a position, as it's printed, end up at the book's spine and at its head.
+pub data Binding { at: Position, spine: Edge, head: Edge }
+
+// Returns them for each face of a signature that's bound by itself, from the top down.
+pub fn bindings(signature: Signature) -> List<Binding> {
+  spine = toward(signature.scheme.folds[signature.scheme.folds.size - 1].edge)
+  head = Vector { x: 0, y: 0, z: 1 }.cross(spine)
+  bundle(signature, 1, 1).sorted_by(print => (-print.center.z, -print.normal.z)).map(print => {
+    Binding { at: print.at, spine: print.edge_toward(spine), head: print.edge_toward(head) }
+  })
+}
+
+fn Print.edge_toward(self, direction: Vector) -> Edge {
+  match (@top.dot(direction), @right.dot(direction)) {
+    (1, _) => :top
+    (-1, _) => :bottom
+    (_, 1) => :right
+    else => :left
+  }
+}
+
 test "the simulation reads any sheets as paper in space would" (_seed: u64) {
   signatures = List.filled_by(1 + Sim.below(3), _ => any_signature())
   expect bindery.bind(signatures) == read_book(signatures)

@@ -2,7 +2,10 @@
 import sim
 import ./books { Allowance, Book, Place }
 import ./counts { Count }
-import ./plans { Rotation, Sheet, Side, Signature, Slot }
+import ./layout
+import ./lengths { Dimensions, Length, Millimetres, Trim }
+import ./measuring { Setup }
+import ./plans { Plan, Rotation, Sheet, Side, Signature, Slot }
 import ./schemes { Direction, Edge, Fold, Scheme }
 
 // A row of pages that are all turned the same way. A 0 is a blank.
@@ -130,4 +133,48 @@ pub fn any_strict_book() -> Book {
 // Draws up to three schemes, of different sizes.
 pub fn any_schemes() -> List<Scheme> {
   Map.of(List.filled_by(3, _ => any_scheme()), scheme => (scheme.size, scheme)).values()
+}
+
+// Draws a plan that passes, as if made by hand: each signature has folds of its own, and any number
+// of blanks come before the pages and after them.
+pub fn any_handmade_plan() -> Plan {
+  schemes = List.filled_by(1 + Sim.below(3), _ => any_scheme())
+  positions = schemes.sum(scheme => scheme.size)
+  leading = Sim.below(positions)
+  page_count = 1 + Sim.below(positions - leading)
+  var signatures = List<Signature>(), next = 1 - leading
+  for scheme in schemes {
+    pages = List.filled_by(scheme.size, index => {
+      if next + index <= page_count { Count.of(next + index) } else { none }
+    })
+
+    signatures.push(layout.lay_out(scheme, pages))
+    next += scheme.size
+  }
+
+  Plan { book: book_of(page_count, "front,back"), signatures }
+}
+
+// Draws lengths that are usually small enough for the paper, and sometimes as large as they can be.
+pub fn any_setup() -> Setup {
+  var setup = Setup {
+    page: Dimensions { width: any_length(1), height: any_length(1) },
+    trim: Trim { head: any_length(0), fore_edge: any_length(0), foot: any_length(0) },
+    thickness: any_length(0),
+  }
+
+  if Sim.below(2) == 0 {
+    setup.paper = Dimensions { width: 10_000 - any_length(0), height: 10_000 - any_length(0) }
+  }
+
+  setup
+}
+
+fn any_length(least: Int) -> Length {
+  Millimetres.units(match Sim.below(20) {
+    0..=2 => least
+    3 => 9_999_999 + least
+    4..=11 => least + Sim.below(2000)
+    else => least + Sim.below(300_000)
+  })
 }
