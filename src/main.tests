@@ -2,7 +2,8 @@
 import sim
 import server/scenarios { CommandResult, run_command, start_command, write_file }
 import ./paper
-import ./samples { any_schemes, any_strict_book }
+import ./ruler
+import ./samples { any_handmade_plan, any_schemes, any_setup, any_strict_book }
 
 fn with_tool(scene: fn()) { scenarios.run(main, autostart: false, scene) }
 
@@ -714,4 +715,20 @@ test "the page's size is required, and no length can be given twice" with scenar
     expect measure(folio_plan, "--page 1x1 --trim 3 --thickness 0 --paper 9x9 {name} {value}")
       == failure(2, "{name} was given twice (see --help)")
   })
+}
+
+test "any plan is measured as it would be by hand" (_seed: u64) with scenarios {
+  plan = any_handmade_plan()
+  setup = any_setup()
+  Setup { page, trim, thickness, .. } = setup
+  var options = "--page {page.width}x{page.height} --thickness {thickness}"
+  options.add(" --trim {trim.head},{trim.fore_edge},{trim.foot}")
+  if setup.paper is some(stock) { options.add(" --paper {stock.width}x{stock.height}") }
+
+  var expected = CommandResult { stdout: ruler.measure(plan, setup) } catch e {
+    failure(2, e.message)
+  }
+
+  expected.stderr += warning_for(plan)
+  with_tool(() => { expect measure(plan_text.write(plan), options) == expected })
 }
