@@ -198,6 +198,17 @@ fn read_face(
 
 // Returns the folded signature's leaves from the top down, each with the index of its sheet.
 pub fn leaves_of(signature: Signature) -> List<(Int, Layer)> {
+  proved require signature.has_right_shape()
+  claim 2 * result.size == signature.scheme.size
+  claim every sheet: Int {
+    every piece: Piece {
+      in_leaves(sheet, piece, result) == Int(
+        0 <= sheet < signature.sheets.size
+          and piece.is_on(signature.scheme.rows, signature.scheme.columns)
+      )
+    }
+  }
+
   nested(folding.fold_sheet(signature.scheme), signature.sheets.size)
 }
 

@@ -2,8 +2,11 @@
 //
 // It places each page on its leaf in the folded signature, and then follows the leaf back to the
 // flat sheet. So it goes by the folds alone, and a blank is measured just as a page is.
+part proofs/measuring
+
 import ./bindery
 import ./lengths { Dimensions, Distance, Length, Trim, distance }
+import ./measured_rules as rules
 import ./plans { Grid, Side, Signature, Slot }
 import ./schemes { Edge }
 import ./verification { Verified }
@@ -58,19 +61,53 @@ pub PaperTooSmall is Shown {
 
 // Fails with `PaperTooSmall` for the first sheet that's too wide or too high.
 pub fn measure(verified: Verified, setup: Setup) -> Measurements {
-  creep = distance(setup.thickness) * greatest_depth(verified.plan.signatures)
+  claim if setup.paper is none { succeeds }
+  claim if succeeds { result.signatures.size == verified.plan.signatures.size }
+  claim if succeeds {
+    every index, measured in result.signatures {
+      rules.has_slots_of(verified.plan.signatures[index], measured)
+    }
+  }
+
+  claim if succeeds {
+    every measured in result.signatures {
+      rules.is_centred(measured, setup)
+        and rules.keeps_pages_clear(measured)
+        and rules.is_back_to_back(measured)
+    }
+  }
+
+  deepest = greatest_depth(verified.plan.signatures)
   var signatures = List<MeasuredSignature>(), first_sheet = 1
-  for signature in verified.plan.signatures {
-    signatures.push(measure_signature(signature, first_sheet, setup, creep))
+  for done, signature in verified.plan.signatures {
+    invariant signatures.size == done
+    invariant every index, measured in signatures {
+      rules.has_slots_of(verified.plan.signatures[index], measured)
+    }
+
+    invariant every measured in signatures {
+      rules.is_centred(measured, setup)
+        and rules.keeps_pages_clear(measured)
+        and rules.is_back_to_back(measured)
+    }
+
+    signatures.push(measure_signature(signature, first_sheet, setup, deepest))
     first_sheet += signature.sheets.size
   }
 
+  creep = distance(setup.thickness) * deepest
   book = Extent { width: distance(setup.page.width) + creep, height: distance(setup.page.height) }
   Measurements { book, signatures }
 }
 
+// How many leaves lie between a leaf and the nearer end of its signature. It's below the
+// signature's size, which is a Count.
+type Depth = Int where 0 <= it < 1 << 48
+
 // A signature's deepest leaves are the two in its middle.
-fn greatest_depth(signatures: [Signature]) -> Int {
+fn greatest_depth(signatures: [Signature]) -> Depth {
+  claim every signature in signatures { signature.scheme.size / 2 <= 2 * result + 2 }
+
   depths = signatures.map(signature => (signature.scheme.size / 2 - 1) / 2)
   depths.max() else panic("a verified plan has a signature")
 }
@@ -79,15 +116,23 @@ fn measure_signature(
   signature: Signature,
   first_sheet: Int,
   setup: Setup,
-  creep: Distance,
+  deepest: Depth,
 ) -> MeasuredSignature {
+  proved require signature.has_right_shape()
+  proved require signature.scheme.size / 2 <= 2 * deepest + 2
+  claim if setup.paper is none { succeeds }
+  claim if succeeds { rules.has_slots_of(signature, result) }
+  claim if succeeds { rules.is_centred(result, setup) }
+  claim if succeeds { rules.keeps_pages_clear(result) }
+  claim if succeeds { rules.is_back_to_back(result) }
+
   scheme = signature.scheme
-  panel = Panel { setup, creep, spine: scheme.spine() }
+  panel = Panel { setup, deepest, spine: scheme.spine() }
   Extent { width, height } = panel.size()
   sheet = Extent { width: width * scheme.columns, height: height * scheme.rows }
   corner = centred(sheet, first_sheet, setup.paper)
   leaves = unfolded_leaves(signature)
-  MeasuredSignature {
+  measured = MeasuredSignature {
     corner,
     sheet,
     page: panel.page(),
@@ -98,6 +143,9 @@ fn measure_signature(
       back: measure_side(signature.sheets[index].back, :back, leaves[index], panel, corner),
     }),
   }
+
+  proof sheets_keep_rules(signature, measured, leaves, panel)
+  measured
 }
 
 fn centred(sheet: Extent, number: Int, stock: Dimensions?) -> Corner {
@@ -115,14 +163,19 @@ fn creases(edge: Distance, spacing: Distance, panels: Int) -> List<Distance> {
 }
 
 // What becomes of a panel when its signature is folded.
-type Leaf { depth: Int = 0, is_flipped_sideways: Bool = false, is_flipped_endways: Bool = false }
+type Leaf { depth: Depth = 0, is_flipped_sideways: Bool = false, is_flipped_endways: Bool = false }
 
 // Returns each sheet's leaves by row and column, as they lay on the table with its back up.
 fn unfolded_leaves(signature: Signature) -> List<List<List<Leaf>>> {
+  proved require signature.has_right_shape()
+  claim are_leaves_for(signature, result)
+
   flat = List.filled(signature.scheme.rows, List.filled(signature.scheme.columns, Leaf {}))
   var sheets = List.filled(signature.sheets.size, flat)
   leaves = bindery.leaves_of(signature)
   for index, (sheet, layer) in leaves {
+    invariant are_leaves_for(signature, sheets)
+
     sheets[sheet][layer.row][layer.column] = Leaf {
       depth: min(index, leaves.size - 1 - index),
       is_flipped_sideways: layer.is_flipped_sideways,
@@ -140,6 +193,11 @@ fn measure_side(
   panel: Panel,
   sheet: Corner,
 ) -> MeasuredGrid {
+  proved require leaves.size == grid.size
+  proved require every row, slots in grid { leaves[row].size == slots.size }
+  claim rules.same_slots(grid, result)
+  claim is_placed(result, side, leaves, panel, sheet)
+
   Extent { width, height } = panel.size()
   List.filled_by(grid.size, row => List.filled_by(grid[row].size, column => {
     // The front lay face down, so its columns ran from right to left on the table.
@@ -156,12 +214,14 @@ fn measure_side(
 
 // The part of a sheet that becomes one leaf. `spine` is the edge that it's sewn along, as the
 // folded signature lies on the table.
-type Panel { setup: Setup, creep: Distance, spine: Edge }
+type Panel { setup: Setup, deepest: Depth, spine: Edge }
+
+fn Panel.creep(self) -> Distance { distance(@setup.thickness) * @deepest }
 
 fn Panel.size(self) -> Extent {
   Setup { page, trim, .. } = @setup
   @turned(
-    width: @creep + distance(page.width) + distance(trim.fore_edge),
+    width: @creep() + distance(page.width) + distance(trim.fore_edge),
     height: distance(trim.head) + distance(page.height) + distance(trim.foot),
   )
 }
@@ -181,10 +241,10 @@ fn Panel.turned(self, width: Distance, height: Distance) -> Extent {
 
 // The space to the left of a leaf's page and above it, as the folded signature lies on the table.
 // The head is the next edge clockwise from the spine.
-fn Panel.margins_when_folded(self, depth: Int) -> (Distance, Distance) {
+fn Panel.margins_when_folded(self, depth: Depth) -> (Distance, Distance) {
   trim = @setup.trim
   pushed_out = distance(@setup.thickness) * depth
-  gap = @creep - pushed_out
+  gap = @creep() - pushed_out
   fore_edge = distance(trim.fore_edge) + pushed_out
   match @spine {
     :left => (gap, distance(trim.head))

@@ -10,6 +10,7 @@ import ./plans { Plan, Position, Rotation, Signature }
 // makes one.
 pub type Verified { pub readonly plan: Plan, pub readonly faces: List<Face> }
   claim reads_correctly(@plan.book, @faces)
+  claim every signature in @plan.signatures { signature.has_right_shape() }
   claim bindery.reads_each_slot_once(@plan.signatures, @faces)
   claim @faces.size == @plan.signatures.sum(signature => signature.scheme.size)
 

@@ -1,0 +1,167 @@
+// Why the measurements keep their rules.
+part of measuring
+
+spec fn has_shape<T: Exact>(grid: [List<T>], rows: Int, columns: Int) -> Bool {
+  grid.size == rows and every row in grid { row.size == columns }
+}
+
+spec fn are_leaves_for(signature: Signature, sheets: [List<List<Leaf>>]) -> Bool {
+  sheets.size == signature.sheets.size and every sheet in sheets {
+    has_shape(sheet, signature.scheme.rows, signature.scheme.columns) and every row in sheet {
+      every leaf in row { 0 <= leaf.depth <= (signature.scheme.size / 2 - 1) / 2 }
+    }
+  }
+}
+
+// The panels lie side by side, with a crease between each and the next.
+spec fn is_ruled(measured: MeasuredSignature, panel: Extent, rows: Int, columns: Int) -> Bool {
+  measured.sheet.width == panel.width * columns
+    and measured.sheet.height == panel.height * rows
+    and measured.vertical_creases.size == columns - 1
+    and measured.horizontal_creases.size == rows - 1
+    and (every index, left in measured.vertical_creases {
+      left == measured.corner.left + panel.width * (index + 1)
+    })
+    and every index, top in measured.horizontal_creases {
+      top == measured.corner.top + panel.height * (index + 1)
+    }
+}
+
+spec fn is_in_panel(
+  at: Corner,
+  row: Int,
+  column: Int,
+  sheet: Corner,
+  panel: Extent,
+  page: Extent,
+) -> Bool {
+  0 <= at.left - sheet.left - panel.width * column <= panel.width - page.width
+    and 0 <= at.top - sheet.top - panel.height * row <= panel.height - page.height
+}
+
+spec fn keeps_to_panels(grid: MeasuredGrid, sheet: Corner, panel: Extent, page: Extent) -> Bool {
+  every row, slots in grid {
+    every column, each in slots { is_in_panel(each.corner, row, column, sheet, panel, page) }
+  }
+}
+
+proof fn side_is_clear(
+  grid: MeasuredGrid,
+  measured: MeasuredSignature,
+  panel: Extent,
+  rows: Int,
+  columns: Int,
+) {
+  require has_shape(grid, rows, columns), is_ruled(measured, panel, rows, columns)
+  require keeps_to_panels(grid, measured.corner, panel, measured.page)
+  require measured.page.width > 0, measured.page.height > 0
+  claim rules.is_clear(grid, measured)
+}
+
+// Each page is at its leaf's margins from the corner of its panel.
+spec fn is_placed(
+  grid: MeasuredGrid,
+  side: Side,
+  leaves: [List<Leaf>],
+  panel: Panel,
+  sheet: Corner,
+) -> Bool {
+  opaque
+  grid.size <= leaves.size and every row, slots in grid {
+    slots.size <= leaves[row].size and every column, each in slots {
+      leaf = leaves[row][if side is :front { slots.size - 1 - column } else { column }]
+      margins = panel.margins_when_flat(leaf, side)
+      each.corner.left == sheet.left + panel.size().width * column + margins.0
+        and each.corner.top == sheet.top + panel.size().height * row + margins.1
+    }
+  }
+}
+
+proof fn margins_fit(panel: Panel, leaf: Leaf) {
+  spec front = panel.margins_when_flat(leaf, :front)
+  spec back = panel.margins_when_flat(leaf, :back)
+  claim front.0 + panel.page().width + back.0 == panel.size().width and front.1 == back.1
+  claim if leaf.depth <= panel.deepest {
+    front.0 >= 0 and back.0 >= 0 and 0 <= back.1 <= panel.size().height - panel.page().height
+  }
+}
+
+proof fn side_keeps_to_panels(
+  grid: MeasuredGrid,
+  side: Side,
+  leaves: [List<Leaf>],
+  panel: Panel,
+  corner: Corner,
+) {
+  require is_placed(grid, side, leaves, panel, corner)
+  require every row in leaves {
+    every leaf in row { leaf.depth <= panel.deepest }
+  }
+
+  claim keeps_to_panels(grid, corner, panel.size(), panel.page())
+
+  prove every row, slots in grid {
+    every column, each in slots {
+      is_in_panel(each.corner, row, column, corner, panel.size(), panel.page())
+    }
+  } by {
+    margins_fit(panel, leaves[row][if side is :front { slots.size - 1 - column } else { column }])
+  }
+}
+
+proof fn sheet_keeps_rules(
+  sheet: MeasuredSheet,
+  measured: MeasuredSignature,
+  leaves: [List<Leaf>],
+  panel: Panel,
+  rows: Int,
+  columns: Int,
+) {
+  require has_shape(sheet.front, rows, columns), has_shape(sheet.back, rows, columns)
+  require is_ruled(measured, panel.size(), rows, columns), measured.page == panel.page()
+  require is_placed(sheet.front, :front, leaves, panel, measured.corner)
+  require is_placed(sheet.back, :back, leaves, panel, measured.corner)
+  require every row in leaves {
+    every leaf in row { leaf.depth <= panel.deepest }
+  }
+
+  claim rules.is_clear(sheet.front, measured), rules.is_clear(sheet.back, measured)
+  claim rules.backs_up(sheet, measured)
+
+  side_keeps_to_panels(sheet.front, :front, leaves, panel, measured.corner)
+  side_keeps_to_panels(sheet.back, :back, leaves, panel, measured.corner)
+  side_is_clear(sheet.front, measured, panel.size(), rows, columns)
+  side_is_clear(sheet.back, measured, panel.size(), rows, columns)
+}
+
+proof fn sheets_keep_rules(
+  signature: Signature,
+  measured: MeasuredSignature,
+  leaves: [List<List<Leaf>>],
+  panel: Panel,
+) {
+  spec rows = signature.scheme.rows
+  spec columns = signature.scheme.columns
+
+  require signature.has_right_shape(), rules.has_slots_of(signature, measured)
+  require are_leaves_for(signature, leaves), signature.scheme.size / 2 <= 2 * panel.deepest + 2
+  require is_ruled(measured, panel.size(), rows, columns), measured.page == panel.page()
+  require every index, sheet in measured.sheets {
+    is_placed(sheet.front, :front, leaves[index], panel, measured.corner)
+      and is_placed(sheet.back, :back, leaves[index], panel, measured.corner)
+  }
+
+  claim rules.keeps_pages_clear(measured), rules.is_back_to_back(measured)
+
+  prove every sheet in measured.sheets {
+    has_shape(sheet.front, rows, columns) and has_shape(sheet.back, rows, columns)
+  }
+
+  prove every index, sheet in measured.sheets {
+    rules.is_clear(sheet.front, measured)
+      and rules.is_clear(sheet.back, measured)
+      and rules.backs_up(sheet, measured)
+  } by {
+    sheet_keeps_rules(sheet, measured, leaves[index], panel, rows, columns)
+  }
+}
