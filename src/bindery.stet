@@ -200,6 +200,13 @@ fn read_face(
 pub fn leaves_of(signature: Signature) -> List<(Int, Layer)> {
   proved require signature.has_right_shape()
   claim 2 * result.size == signature.scheme.size
+  claim result.all_distinct(leaf => (leaf.0, leaf.1.row, leaf.1.column))
+  claim every (sheet, layer) in result {
+    0 <= sheet < signature.sheets.size
+      and 0 <= layer.row < signature.scheme.rows
+      and 0 <= layer.column < signature.scheme.columns
+  }
+
   claim every sheet: Int {
     every piece: Piece {
       in_leaves(sheet, piece, result) == Int(
@@ -209,7 +216,11 @@ pub fn leaves_of(signature: Signature) -> List<(Int, Layer)> {
     }
   }
 
-  nested(folding.fold_sheet(signature.scheme), signature.sheets.size)
+  leaves = nested(folding.fold_sheet(signature.scheme), signature.sheets.size)
+  proof each_leaf_is_one_piece(
+    leaves, signature.sheets.size, signature.scheme.rows, signature.scheme.columns,
+  )
+  leaves
 }
 
 // Opens each folded sheet at its spine, and puts the next one inside. Returns the layers from the

@@ -1,8 +1,10 @@
 // What the binder can count on in any measurements. The rules read only the numbers that are
 // handed over, and know nothing of how those were worked out.
+import ./folding { Layer }
 import ./lengths { distance }
-import ./measuring { Corner, MeasuredGrid, MeasuredSheet, MeasuredSignature, Setup }
+import ./measuring { Corner, Extent, MeasuredGrid, MeasuredSheet, MeasuredSignature, Setup }
 import ./plans { Grid, Signature }
+import ./schemes { Edge }
 
 // Each position of the plan is measured once, with the page or blank that the plan has there.
 pub spec fn has_slots_of(signature: Signature, measured: MeasuredSignature) -> Bool {
@@ -94,4 +96,94 @@ pub spec fn backs_up(sheet: MeasuredSheet, measured: MeasuredSignature) -> Bool 
         and front.corner.left == paper_width - (back.corner.left + measured.page.width)
     }
   }
+}
+
+// `leaves` are the folded signature's, from the top down. Each is pushed out by its depth times the
+// thickness. Then the knife finds every page's head, foot and fore-edge in the same place, and
+// takes just the trim and what sticks out. This measures the back of each sheet, which the front
+// then follows, as the two are back to back.
+pub spec fn lines_up(
+  measured: MeasuredSignature,
+  spine: Edge,
+  leaves: [(Int, Layer)],
+  setup: Setup,
+  book: Extent,
+) -> Bool {
+  opaque
+  every index, (sheet, layer) in leaves {
+    is_measured(sheet, layer, measured)
+      and leaf_lines_up(
+        measured,
+        spine,
+        sheet,
+        layer,
+        min(index, leaves.size - 1 - index),
+        setup,
+        book,
+      )
+  }
+}
+
+pub spec fn is_measured(sheet: Int, layer: Layer, measured: MeasuredSignature) -> Bool {
+  0 <= sheet < measured.sheets.size
+    and 0 <= layer.row < measured.sheets[sheet].back.size
+    and 0 <= layer.column < measured.sheets[sheet].back[layer.row].size
+}
+
+pub spec fn leaf_lines_up(
+  measured: MeasuredSignature,
+  spine: Edge,
+  sheet: Int,
+  layer: Layer,
+  depth: Int,
+  setup: Setup,
+  book: Extent,
+) -> Bool {
+  require is_measured(sheet, layer, measured)
+
+  at = measured.sheets[sheet].back[layer.row][layer.column].corner
+  head = clockwise_from(spine)
+  fore_edge = clockwise_from(head)
+  foot = clockwise_from(fore_edge)
+  pushed_out = distance(setup.thickness) * depth
+  (width, height) = if spine.is_vertical() {
+    (measured.page.width, measured.page.height)
+  } else {
+    (measured.page.height, measured.page.width)
+  }
+
+  width == distance(setup.page.width)
+    and height == distance(setup.page.height)
+    and height == book.height
+    and margin(spine, at, layer, measured) == Int(book.width - width - pushed_out)
+    and margin(fore_edge, at, layer, measured) == Int(distance(setup.trim.fore_edge) + pushed_out)
+    and margin(head, at, layer, measured) == Int(distance(setup.trim.head))
+    and margin(foot, at, layer, measured) == Int(distance(setup.trim.foot))
+}
+
+spec fn clockwise_from(edge: Edge) -> Edge {
+  match edge {
+    :left => :top
+    :top => :right
+    :right => :bottom
+    :bottom => :left
+  }
+}
+
+// The space between a page and one edge of the folded signature, as it lies on the table. On the
+// flat sheet, that edge was a crease or the sheet's own edge.
+spec fn margin(edge: Edge, at: Corner, layer: Layer, measured: MeasuredSignature) -> Int {
+  MeasuredSignature { corner, sheet, page, vertical_creases, horizontal_creases, .. } = measured
+  left = at.left - (vertical_creases.get(layer.column - 1) else corner.left)
+  top = at.top - (horizontal_creases.get(layer.row - 1) else corner.top)
+  right =
+    (vertical_creases.get(layer.column) else (corner.left + sheet.width)) - at.left - page.width
+  bottom =
+    (horizontal_creases.get(layer.row) else (corner.top + sheet.height)) - at.top - page.height
+  Int(match edge {
+    :left => if layer.is_flipped_sideways { right } else { left }
+    :right => if layer.is_flipped_sideways { left } else { right }
+    :top => if layer.is_flipped_endways { bottom } else { top }
+    :bottom => if layer.is_flipped_endways { top } else { bottom }
+  })
 }

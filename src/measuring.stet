@@ -5,6 +5,7 @@
 part proofs/measuring
 
 import ./bindery
+import ./folding { Layer }
 import ./lengths { Dimensions, Distance, Length, Trim, distance }
 import ./measured_rules as rules
 import ./plans { Grid, Side, Signature, Slot }
@@ -77,6 +78,18 @@ pub fn measure(verified: Verified, setup: Setup) -> Measurements {
     }
   }
 
+  claim if succeeds {
+    every index, signature in verified.plan.signatures {
+      rules.lines_up(
+        result.signatures[index],
+        signature.scheme.spine(),
+        bindery.leaves_of(signature),
+        setup,
+        result.book,
+      )
+    }
+  }
+
   deepest = greatest_depth(verified.plan.signatures)
   var signatures = List<MeasuredSignature>(), first_sheet = 1
   for done, signature in verified.plan.signatures {
@@ -91,13 +104,27 @@ pub fn measure(verified: Verified, setup: Setup) -> Measurements {
         and rules.is_back_to_back(measured)
     }
 
+    invariant every index, measured in signatures {
+      each = verified.plan.signatures[index]
+      rules.lines_up(
+        measured,
+        each.scheme.spine(),
+        bindery.leaves_of(each),
+        setup,
+        trimmed_book(setup, deepest),
+      )
+    }
+
     signatures.push(measure_signature(signature, first_sheet, setup, deepest))
     first_sheet += signature.sheets.size
   }
 
+  Measurements { book: trimmed_book(setup, deepest), signatures }
+}
+
+fn trimmed_book(setup: Setup, deepest: Depth) -> Extent {
   creep = distance(setup.thickness) * deepest
-  book = Extent { width: distance(setup.page.width) + creep, height: distance(setup.page.height) }
-  Measurements { book, signatures }
+  Extent { width: distance(setup.page.width) + creep, height: distance(setup.page.height) }
 }
 
 // How many leaves lie between a leaf and the nearer end of its signature. It's below the
@@ -125,6 +152,15 @@ fn measure_signature(
   claim if succeeds { rules.is_centred(result, setup) }
   claim if succeeds { rules.keeps_pages_clear(result) }
   claim if succeeds { rules.is_back_to_back(result) }
+  claim if succeeds {
+    rules.lines_up(
+      result,
+      signature.scheme.spine(),
+      bindery.leaves_of(signature),
+      setup,
+      trimmed_book(setup, deepest),
+    )
+  }
 
   scheme = signature.scheme
   panel = Panel { setup, deepest, spine: scheme.spine() }
@@ -145,6 +181,14 @@ fn measure_signature(
   }
 
   proof sheets_keep_rules(signature, measured, leaves, panel)
+  proof leaves_line_up(
+    signature,
+    measured,
+    bindery.leaves_of(signature),
+    leaves,
+    panel,
+    trimmed_book(setup, deepest),
+  )
   measured
 }
 
@@ -169,12 +213,16 @@ type Leaf { depth: Depth = 0, is_flipped_sideways: Bool = false, is_flipped_endw
 fn unfolded_leaves(signature: Signature) -> List<List<List<Leaf>>> {
   proved require signature.has_right_shape()
   claim are_leaves_for(signature, result)
+  claim every index in 0..signature.scheme.size / 2 {
+    is_leaf_at(result, bindery.leaves_of(signature), index)
+  }
 
   flat = List.filled(signature.scheme.rows, List.filled(signature.scheme.columns, Leaf {}))
   var sheets = List.filled(signature.sheets.size, flat)
   leaves = bindery.leaves_of(signature)
   for index, (sheet, layer) in leaves {
     invariant are_leaves_for(signature, sheets)
+    invariant every earlier in 0..index { is_leaf_at(sheets, leaves, earlier) }
 
     sheets[sheet][layer.row][layer.column] = Leaf {
       depth: min(index, leaves.size - 1 - index),

@@ -165,3 +165,87 @@ proof fn sheets_keep_rules(
     sheet_keeps_rules(sheet, measured, leaves[index], panel, rows, columns)
   }
 }
+
+spec fn is_leaf_at(sheets: [List<List<Leaf>>], leaves: [(Int, Layer)], index: Int) -> Bool {
+  require 0 <= index < leaves.size
+
+  (sheet, layer) = leaves[index]
+  0 <= sheet < sheets.size
+    and 0 <= layer.row < sheets[sheet].size
+    and 0 <= layer.column < sheets[sheet][layer.row].size
+    and sheets[sheet][layer.row][layer.column].depth == min(index, leaves.size - 1 - index)
+    and sheets[sheet][layer.row][layer.column].is_flipped_sideways == layer.is_flipped_sideways
+    and sheets[sheet][layer.row][layer.column].is_flipped_endways == layer.is_flipped_endways
+}
+
+spec fn is_book_for(book: Extent, setup: Setup, deepest: Int) -> Bool {
+  book.width == distance(setup.page.width) + distance(setup.thickness) * deepest
+    and book.height == distance(setup.page.height)
+}
+
+proof fn one_leaf_lines_up(
+  measured: MeasuredSignature,
+  sheet: Int,
+  layer: Layer,
+  leaves: [List<Leaf>],
+  panel: Panel,
+  book: Extent,
+  rows: Int,
+  columns: Int,
+) {
+  require rules.is_measured(sheet, layer, measured),
+    has_shape(measured.sheets[sheet].back, rows, columns),
+    has_shape(leaves, rows, columns)
+  require is_ruled(measured, panel.size(), rows, columns), measured.page == panel.page()
+  require is_placed(measured.sheets[sheet].back, :back, leaves, panel, measured.corner)
+  require is_book_for(book, panel.setup, panel.deepest)
+
+  spec leaf = leaves[layer.row][layer.column]
+
+  require leaf.is_flipped_sideways == layer.is_flipped_sideways,
+    leaf.is_flipped_endways == layer.is_flipped_endways
+
+  claim rules.leaf_lines_up(measured, panel.spine, sheet, layer, leaf.depth, panel.setup, book)
+}
+
+proof fn leaves_line_up(
+  signature: Signature,
+  measured: MeasuredSignature,
+  folded: [(Int, Layer)],
+  leaves: [List<List<Leaf>>],
+  panel: Panel,
+  book: Extent,
+) {
+  spec rows = signature.scheme.rows
+  spec columns = signature.scheme.columns
+
+  require signature.has_right_shape(),
+    rules.has_slots_of(signature, measured),
+    are_leaves_for(signature, leaves)
+  require every index in 0..folded.size { is_leaf_at(leaves, folded, index) }
+  require is_ruled(measured, panel.size(), rows, columns), measured.page == panel.page()
+  require every index, sheet in measured.sheets {
+    is_placed(sheet.back, :back, leaves[index], panel, measured.corner)
+  }
+
+  require is_book_for(book, panel.setup, panel.deepest)
+
+  claim rules.lines_up(measured, panel.spine, folded, panel.setup, book)
+
+  prove every sheet in measured.sheets { has_shape(sheet.back, rows, columns) }
+  prove every index, (sheet, layer) in folded {
+    rules.is_measured(sheet, layer, measured)
+      and rules.leaf_lines_up(
+        measured,
+        panel.spine,
+        sheet,
+        layer,
+        min(index, folded.size - 1 - index),
+        panel.setup,
+        book,
+      )
+  } by {
+    prove is_leaf_at(leaves, folded, index)
+    one_leaf_lines_up(measured, sheet, layer, leaves[sheet], panel, book, rows, columns)
+  }
+}
