@@ -8,7 +8,7 @@ import ./bindery
 import ./folding { Layer }
 import ./lengths { Dimensions, Distance, Length, Trim, distance }
 import ./measured_rules as rules
-import ./plans { Grid, Side, Signature, Slot }
+import ./plans { Grid, Side, Signature, Slot, sheets_in }
 import ./schemes { Edge }
 import ./verification { Verified }
 
@@ -62,6 +62,7 @@ pub PaperTooSmall is Shown {
 
 // Fails with `PaperTooSmall` for the first sheet that's too wide or too high.
 pub fn measure(verified: Verified, setup: Setup) -> Measurements {
+  claim never panics
   claim if setup.paper is none { succeeds }
   claim if succeeds { result.signatures.size == verified.plan.signatures.size }
   claim if succeeds {
@@ -90,10 +91,12 @@ pub fn measure(verified: Verified, setup: Setup) -> Measurements {
     }
   }
 
+  proof fewer_sheets_than_faces(verified.plan.signatures)
   deepest = greatest_depth(verified.plan.signatures)
   var signatures = List<MeasuredSignature>(), first_sheet = 1
   for done, signature in verified.plan.signatures {
     invariant signatures.size == done
+    invariant first_sheet == sheets_in(verified.plan.signatures[..done]) + 1
     invariant every index, measured in signatures {
       rules.has_slots_of(verified.plan.signatures[index], measured)
     }
@@ -133,6 +136,7 @@ type Depth = Int where 0 <= it < 1 << 48
 
 // A signature's deepest leaves are the two in its middle.
 fn greatest_depth(signatures: [Signature]) -> Depth {
+  proved require signatures.size > 0
   claim every signature in signatures { signature.scheme.size / 2 <= 2 * result + 2 }
 
   depths = signatures.map(signature => (signature.scheme.size / 2 - 1) / 2)

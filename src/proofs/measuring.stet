@@ -249,3 +249,11 @@ proof fn leaves_line_up(
     one_leaf_lines_up(measured, sheet, layer, leaves[sheet], panel, book, rows, columns)
   }
 }
+
+// So the sheets' numbers can't overflow.
+proof fn fewer_sheets_than_faces(signatures: [Signature]) {
+  require every signature in signatures { signature.has_right_shape() }
+  claim sheets_in(signatures) <= signatures.sum(signature => signature.scheme.size)
+
+  if signatures.size > 0 { fewer_sheets_than_faces(signatures[..signatures.size - 1]) }
+}
