@@ -34,7 +34,8 @@ expect_exit 0 "$PROGRAM" --help
 expect_text out usage
 
 # Lost output: on a full disk, with no standard output, and in a pipe whose reader has gone.
-for command in 'plan 11 -s 4=left' 'plan 11 -s 4=left --list' 'check book.plan' --help; do
+for command in 'plan 11 -s 4=left' 'plan 11 -s 4=left --list' 'check book.plan' \
+    'measure book.plan --page 148x210' --help; do
   for redirection in '> /dev/full' '>&-'; do
     expect_exit 3 sh -c "\"\$PROGRAM\" $command $redirection"
     expect_text err 'impose: the output is incomplete'
@@ -66,4 +67,18 @@ for scheme in 16=right,top,left 1000000=left "1048576=left,$six_folds,$six_folds
   mv out large.plan
   expect_exit 0 "$PROGRAM" check large.plan
   expect_text out 'ok: 999,999 pages'
+  expect_exit 0 "$PROGRAM" measure large.plan --page 148x210 --thickness 0.1
+  [ "$(grep -c '^page ' out)" = 999999 ]
 done
+
+# The largest lengths, on a sheet of one row. Its width in ten-thousandths doesn't fit in 64 bits.
+six_lefts=left,left,left,left,left,left
+expect_exit 0 "$PROGRAM" plan 1048576 -s "1048576=left,$six_lefts,$six_lefts,$six_lefts"
+mv out wide.plan
+largest='--page 10000x10000 --trim 10000 --thickness 9999.999'
+expect_exit 0 "$PROGRAM" measure wide.plan $largest
+head -n 2 out > start
+expect_text start 'book width 2621439737.857 height 10000'
+expect_text start 'sheet 1 front left 0 top 0 width 1374394640161570.816 height 30000'
+expect_exit 2 "$PROGRAM" measure wide.plan $largest --paper 10000x10000
+expect_text err 'sheet 1 needs 1374394640161570.816x30000, but the paper is 10000x10000'
