@@ -97,26 +97,6 @@ pub fn measure(verified: Verified, setup: Setup) -> Measurements {
   for done, signature in verified.plan.signatures {
     invariant signatures.size == done
     invariant first_sheet == sheets_in(verified.plan.signatures[..done]) + 1
-    invariant every index, measured in signatures {
-      rules.has_slots_of(verified.plan.signatures[index], measured)
-    }
-
-    invariant every measured in signatures {
-      rules.is_centred(measured, setup)
-        and rules.keeps_pages_clear(measured)
-        and rules.is_back_to_back(measured)
-    }
-
-    invariant every index, measured in signatures {
-      each = verified.plan.signatures[index]
-      rules.lines_up(
-        measured,
-        each.scheme.spine(),
-        bindery.leaves_of(each),
-        setup,
-        trimmed_book(setup, deepest),
-      )
-    }
 
     signatures.push(measure_signature(signature, first_sheet, setup, deepest))
     first_sheet += signature.sheets.size

@@ -27,12 +27,6 @@ proof fn each_leaf_is_one_piece(leaves: [(Int, Layer)], sheets: Int, rows: Int, 
   }
 
   prove every (sheet, layer) in leaves {
-    0 <= sheet < sheets and 0 <= layer.row < rows and 0 <= layer.column < columns
-  } by {
-    prove in_leaves(sheet, Piece { row: layer.row, column: layer.column }, leaves) > 0
-  }
-
-  prove every (sheet, layer) in leaves {
     in_leaves(sheet, Piece { row: layer.row, column: layer.column }, leaves) == 1
   }
 }

@@ -77,15 +77,6 @@ spec fn is_placed(
   }
 }
 
-proof fn margins_fit(panel: Panel, leaf: Leaf) {
-  spec front = panel.margins_when_flat(leaf, :front)
-  spec back = panel.margins_when_flat(leaf, :back)
-  claim front.0 + panel.page().width + back.0 == panel.size().width and front.1 == back.1
-  claim if leaf.depth <= panel.deepest {
-    front.0 >= 0 and back.0 >= 0 and 0 <= back.1 <= panel.size().height - panel.page().height
-  }
-}
-
 proof fn side_keeps_to_panels(
   grid: MeasuredGrid,
   side: Side,
@@ -99,14 +90,6 @@ proof fn side_keeps_to_panels(
   }
 
   claim keeps_to_panels(grid, corner, panel.size(), panel.page())
-
-  prove every row, slots in grid {
-    every column, each in slots {
-      is_in_panel(each.corner, row, column, corner, panel.size(), panel.page())
-    }
-  } by {
-    margins_fit(panel, leaves[row][if side is :front { slots.size - 1 - column } else { column }])
-  }
 }
 
 proof fn sheet_keeps_rules(
@@ -128,9 +111,12 @@ proof fn sheet_keeps_rules(
   claim rules.is_clear(sheet.front, measured), rules.is_clear(sheet.back, measured)
   claim rules.backs_up(sheet, measured)
 
+  // Each of the front's pages is inside its own panel, which keeps it clear of everything else.
   side_keeps_to_panels(sheet.front, :front, leaves, panel, measured.corner)
-  side_keeps_to_panels(sheet.back, :back, leaves, panel, measured.corner)
   side_is_clear(sheet.front, measured, panel.size(), rows, columns)
+
+  // So is each of the back's.
+  side_keeps_to_panels(sheet.back, :back, leaves, panel, measured.corner)
   side_is_clear(sheet.back, measured, panel.size(), rows, columns)
 }
 
@@ -152,10 +138,6 @@ proof fn sheets_keep_rules(
   }
 
   claim rules.keeps_pages_clear(measured), rules.is_back_to_back(measured)
-
-  prove every sheet in measured.sheets {
-    has_shape(sheet.front, rows, columns) and has_shape(sheet.back, rows, columns)
-  }
 
   prove every index, sheet in measured.sheets {
     rules.is_clear(sheet.front, measured)
@@ -245,7 +227,6 @@ proof fn leaves_line_up(
         book,
       )
   } by {
-    prove is_leaf_at(leaves, folded, index)
     one_leaf_lines_up(measured, sheet, layer, leaves[sheet], panel, book, rows, columns)
   }
 }
