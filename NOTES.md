@@ -38,5 +38,5 @@ None.
 - A blank has no rotation of its own, so it's measured the way up that the folds would need a page to be, even in a signature that's all blanks.
 - Measurements are never rounded, however large. Centring a sheet can give them a fourth decimal place.
 - If a sheet doesn't fit the paper, the warning about sides comes after that message.
-- Only memory limits a book's size, at about 120 MB for a million pages in octavos, or 480 MB with `--list`. The command exits with 102 if it runs out. Time grows with a sheet's size times its number of folds, so a zigzag of 8,000 folds takes several seconds.
+- Only memory limits a book's size, at about 120 MB for a million pages in octavos, 230 MB to measure them, or 480 MB with `--list`. The command exits with 102 if it runs out. Time grows with a sheet's size times its number of folds, so a zigzag of 8,000 folds takes several seconds.
 - A pipe whose reader stops early, as with `| head`, counts as lost output: the command says so, and exits with 3.

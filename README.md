@@ -2,7 +2,8 @@
 
 A library for bookbinders, with a small command, that decides where each page of a book goes on the
 flat sheets. It mixes thick and thin signatures, and marks spare positions as blanks. Before it
-returns a plan, it folds the sheets in simulation and reads the trimmed book from front to back.
+returns a plan, it folds the sheets in simulation and reads the trimmed book from front to back. It
+then gives each page's place in millimetres, allowing for trim and creep.
 
 ## The command
 
@@ -48,14 +49,50 @@ The planner shares out the blanks so that odd pages are on the right and even on
 else so that the first page on the wrong side comes as late as it can. As far as that allows, it fills
 the places in the order that you list them.
 
-A plan isn't rejected for its sides. If one passes with a page on the wrong side, `plan` and `check` name
-the first such page on standard error, and their output and exit code are the same as ever:
+A plan isn't rejected for its sides. If one passes with a page on the wrong side, every command names
+the first such page on standard error, and its output and exit code are the same as ever:
 
     $ ./impose plan 3 -s 4=left --blanks front > book.plan
     impose: warning: page 1 comes out on the left
 
 The exit code is 1 for a rejected plan, 2 for input that can't be read or a request that can't be
 met, and 3 if some of the output was lost, as on a full disk or in a closed pipe.
+
+## Measuring the sheets
+
+`measure` checks a plan just as `check` does, and then prints the trimmed book's size, and each side's
+sheet, creases and positions, row by row:
+
+    $ ./impose measure book.plan --page 100x150 --trim 4,5,6 --thickness 0.1
+    book width 100.1 height 150
+    sheet 1 front left 0 top 0 width 210.2 height 320
+    crease left 105.1
+    crease top 160
+    page 5 left 5.1 top 6 rotation 180
+    page 4 left 105.1 top 6 rotation 180
+    page 8 left 5 top 164 rotation 0
+    page 1 left 105.2 top 164 rotation 0
+    ...
+
+`left` and `top` run from the paper's top left corner, on the side that you're looking at, to the top
+left of the space covered, however the page is turned.
+
+| Option | What it gives |
+|-|-|
+| `--page 148x210` | The width and height of an upright page. It's required. |
+| `--trim 4,5,6` | The waste at the head, the fore-edge and the foot, or one number for all three. The default is 3. |
+| `--thickness 0.1` | The paper's thickness. The default is 0. |
+| `--paper 640x450` | The width and height of your stock. Each sheet is centred on it, and never turned. Without it, the paper is the sheet itself. |
+
+A length is in millimetres, up to 10000, with up to three decimal places. Only trim and thickness may
+be 0. If a sheet doesn't fit the paper, the command prints nothing, names the first such sheet, and
+exits with 2.
+
+A leaf's depth is how many leaves lie between it and the nearer end of its signature, and the book's
+creep is the thickness times the greatest depth in the book. The creases divide a sheet into equal
+panels. With its page upright, a panel is creep + page width + fore-edge trim wide, and head trim +
+page height + foot trim high. The page lies the head trim below the panel's head, and its gap from the
+spine is the creep less the thickness times its leaf's depth. A blank is measured as a page would be.
 
 ## Describing folds
 
@@ -83,7 +120,9 @@ From a file beside its modules:
 
 ```stet
 import ./books { Allowance, Book }
+import ./lengths { Dimensions }
 import ./listing
+import ./measuring { Setup }
 import ./planner
 import ./schemes { Scheme }
 import ./verification
@@ -99,6 +138,12 @@ fn main() {
     Console.print("page {page} is on the wrong side")
   }
 
+  setup = Setup { page: Dimensions { width: 148, height: 210 }, thickness: 0.1 }
+  for signature in measuring.measure(verified, setup).signatures {
+    corner = signature.sheets[0].front[0][0].corner
+    Console.print("sheet {signature.sheet}, first position at {corner.left}, {corner.top}")
+  }
+
   var edited = copy verified.plan
   edited.signatures[0].sheets[0].front[0].swap(0, 1)
   _ = verification.verify(edited) catch e { Console.print("rejected: {e}") }
@@ -108,7 +153,9 @@ fn main() {
 `planner` chooses the signatures (`mixes`), adds the blanks (`blanks`), and places the pages by
 unfolding the finished bundle (`layout`). `verification` works the other way, and shares none of that
 code: it folds the flat sheets (`folding`) and binds them (`bindery`). `plan_text` writes and reads
-plans.
+plans. `measuring` places each page on its folded leaf, and follows the leaf back to the flat sheet.
+Its results are `Distance`s, which print as millimetres, and count ten-thousandths of one. They're in
+the same signatures, sheets, rows and columns as the plan, and `measurement_text` writes them.
 
 ## How sure it is
 
@@ -152,6 +199,16 @@ the planner chose to put them.
 - If it picks the mix and refuses the book, then either a size was offered twice, or no plan from those
   schemes would pass the check, even one made by hand.
 
+**Proved of the measurements** that `measuring.measure` returns. The rules are in src/measured_rules.stet.
+- Every position of the plan is measured, with the page or blank that the plan has there.
+- No page or blank crosses a crease, leaves its sheet or overlaps another.
+- The two faces of each leaf are exactly back to back.
+- Folded in simulation, with each leaf pushed out by its depth times the thickness, all of the book's
+  pages line up at head, foot and fore-edge. Beyond each of those edges is just the trim that was
+  asked for, and at the fore-edge, as much more as the leaf is pushed out.
+- Each sheet lies within the paper, exactly in its middle. If no paper is given, no plan is refused.
+- No plan or lengths can crash the measuring or overflow a number, short of running out of memory.
+
 **Only tested.**
 - That the simulation puts the faces in the order that paper does, and turns them as paper does. The
   proofs of "in order and upright" stop at the simulated book. It's compared with traditional
@@ -165,5 +222,10 @@ the planner chose to put them.
 - All text: reading options and plans, drawing the sheets, and printing the list. On generated books,
   sheets that are printed from the list are folded by the paper model, and the drawing is compared with
   the list.
+- That the creep is no more than the deepest leaf needs, that a sheet which fits the paper isn't
+  refused, which sheet is named, and that each page's printed rotation points to its measured head. On
+  generated plans, the command's whole output is compared with a model that measures by hand, and the
+  measured pages are folded by the paper model.
+- Reading lengths, converting them to `Distance`s, and printing the measurements.
 - That the command hands the planner the request that was typed, on generated requests.
 - The other exit codes, and the command on books of up to a million pages.
