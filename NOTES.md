@@ -1,7 +1,7 @@
 # Notes
 
 ## Open questions
-None.
+- Is `--grip left` or `right` the edge as you see it from the front? The ticket doesn't say, and for now it is. The paper is turned from left to right, so on the back that same edge is on the other hand: with `--grip left:15`, the sheet is 15 from the front's left and 15 from the back's right. Putting it 15 from the left on both sides would break rule 11. So if the press grips the paper's other edge to print the back, no room is kept for that.
 
 ## Rules that must always hold
 1. Every page of my book is printed exactly once.
@@ -16,6 +16,8 @@ None.
 10. No measured page crosses a crease, leaves its sheet or overlaps another.
 11. The two faces of each leaf are measured exactly back to back.
 12. Folded and gathered, with each leaf pushed out by its depth times the thickness, all pages line up at head, foot and fore-edge, whatever the mix of signatures.
+13. Every sheet lies wholly on the paper, and clear of the gripped strip.
+14. Without `--grip`, every answer is as it was before there was such an option.
 
 ## Other rules
 - The binder names the places for blanks (the front, the back, or after a page), each with an optional maximum. The default is the back.
@@ -34,7 +36,8 @@ None.
 - In a plan's text, signatures and sheets are numbered in order from 1 through the whole book, and a sheet's front comes before its back. `#` starts a comment. Blank lines, and extra spaces between words or around `=` and `,`, don't matter, but a word such as `4v` or `front:2` can't have a space in it.
 - Rows and columns count from 1 at the top left of the side that you're looking at.
 - A rejection names one mistake: a sheet of the wrong shape if there is one, or else the first that a reader would meet.
-- `measure` reads its options before the plan, so a bad length exits with 2 even if the plan would be rejected. A length may have leading zeros, but no sign, and `4,5,6` and `148x210` can't have spaces in them.
+- `measure` reads its options before the plan, so a bad length exits with 2 even if the plan would be rejected. A length may have leading zeros, but no sign, and `4,5,6`, `148x210` and `top:15` can't have spaces in them.
+- `--grip EDGE:LENGTH` needs `--paper`, and its edge is in lower case. Every sheet lies exactly that far from that edge, even if the length is 0, and is centred the other way. A sheet that doesn't fit together with the strip is refused, and the strip counts in what it needs.
 - A blank has no rotation of its own, so it's measured the way up that the folds would need a page to be, even in a signature that's all blanks.
 - Measurements are never rounded, however large. Centring a sheet can give them a fourth decimal place.
 - If a sheet doesn't fit the paper, the warning about sides comes after that message.
