@@ -1,8 +1,10 @@
 // What the binder can count on in any measurements. The rules read only the numbers that are
 // handed over, and know nothing of how those were worked out.
 import ./folding { Layer }
-import ./lengths { distance }
-import ./measuring { Corner, Extent, MeasuredGrid, MeasuredSheet, MeasuredSignature, Setup }
+import ./lengths { Distance, distance }
+import ./measuring {
+  Corner, Extent, MeasuredGrid, MeasuredSheet, MeasuredSignature, Outline, Setup,
+}
 import ./plans { Grid, Signature }
 import ./schemes { Edge }
 
@@ -24,16 +26,17 @@ pub spec fn same_slots(grid: Grid, measured: MeasuredGrid) -> Bool {
 // No page crosses a crease, leaves its sheet or overlaps another.
 pub spec fn keeps_pages_clear(measured: MeasuredSignature) -> Bool {
   every sheet in measured.sheets {
-    is_clear(sheet.front, measured) and is_clear(sheet.back, measured)
+    is_clear(sheet.front, measured.front, measured)
+      and is_clear(sheet.back, measured.back, measured)
   }
 }
 
-pub spec fn is_clear(grid: MeasuredGrid, measured: MeasuredSignature) -> Bool {
+pub spec fn is_clear(grid: MeasuredGrid, outline: Outline, measured: MeasuredSignature) -> Bool {
   opaque
   every row, slots in grid {
     every column, each in slots {
-      is_on_sheet(each.corner, measured)
-        and crosses_no_crease(each.corner, measured)
+      is_on_sheet(each.corner, outline.corner, measured)
+        and crosses_no_crease(each.corner, outline, measured.page)
         and every other_row, others in grid {
           every other_column, other in others {
             (other_row == row and other_column == column)
@@ -44,19 +47,17 @@ pub spec fn is_clear(grid: MeasuredGrid, measured: MeasuredSignature) -> Bool {
   }
 }
 
-spec fn is_on_sheet(at: Corner, measured: MeasuredSignature) -> Bool {
-  MeasuredSignature { corner, sheet, page, .. } = measured
+spec fn is_on_sheet(at: Corner, corner: Corner, measured: MeasuredSignature) -> Bool {
+  MeasuredSignature { sheet, page, .. } = measured
   corner.left <= at.left
     and at.left + page.width <= corner.left + sheet.width
     and corner.top <= at.top
     and at.top + page.height <= corner.top + sheet.height
 }
 
-spec fn crosses_no_crease(at: Corner, measured: MeasuredSignature) -> Bool {
-  (every left in measured.vertical_creases { not (at.left < left < at.left + measured.page.width) })
-    and every top in measured.horizontal_creases {
-      not (at.top < top < at.top + measured.page.height)
-    }
+spec fn crosses_no_crease(at: Corner, outline: Outline, page: Extent) -> Bool {
+  (every left in outline.vertical_creases { not (at.left < left < at.left + page.width) })
+    and every top in outline.horizontal_creases { not (at.top < top < at.top + page.height) }
 }
 
 spec fn are_apart(one: Corner, other: Corner, measured: MeasuredSignature) -> Bool {
@@ -69,7 +70,11 @@ spec fn are_apart(one: Corner, other: Corner, measured: MeasuredSignature) -> Bo
 
 // Each sheet is the paper itself, or else lies in the middle of it.
 pub spec fn is_centred(measured: MeasuredSignature, setup: Setup) -> Bool {
-  MeasuredSignature { corner, sheet, .. } = measured
+  is_in_middle(measured.front.corner, measured.sheet, setup)
+    and is_in_middle(measured.back.corner, measured.sheet, setup)
+}
+
+spec fn is_in_middle(corner: Corner, sheet: Extent, setup: Setup) -> Bool {
   if setup.paper is some(paper) {
     corner.left >= 0
       and 2 * corner.left + sheet.width == distance(paper.width)
@@ -80,22 +85,47 @@ pub spec fn is_centred(measured: MeasuredSignature, setup: Setup) -> Bool {
   }
 }
 
-pub spec fn is_back_to_back(measured: MeasuredSignature) -> Bool {
-  every sheet in measured.sheets { backs_up(sheet, measured) }
+pub spec fn paper_for(sheet: Extent, setup: Setup) -> Extent {
+  if setup.paper is some(paper) {
+    Extent { width: distance(paper.width), height: distance(paper.height) }
+  } else {
+    sheet
+  }
+}
+
+// The sheet's edges, its creases and its pages are each exactly behind those on the other side.
+pub spec fn is_back_to_back(measured: MeasuredSignature, setup: Setup) -> Bool {
+  paper_width = paper_for(measured.sheet, setup).width
+  outlines_back_up(measured, paper_width)
+    and every sheet in measured.sheets { backs_up(sheet, measured.page, paper_width) }
+}
+
+pub spec fn outlines_back_up(measured: MeasuredSignature, paper_width: Distance) -> Bool {
+  opaque
+  MeasuredSignature { front, back, sheet, .. } = measured
+  count = front.vertical_creases.size
+  is_behind(back.corner, front.corner, sheet.width, paper_width)
+    and back.horizontal_creases == front.horizontal_creases
+    and back.vertical_creases.size == count
+    and every index, left in front.vertical_creases {
+      left == paper_width - back.vertical_creases[count - 1 - index]
+    }
+}
+
+pub spec fn backs_up(sheet: MeasuredSheet, page: Extent, paper_width: Distance) -> Bool {
+  opaque
+  sheet.back.size == sheet.front.size and every row, slots in sheet.front {
+    sheet.back[row].size == slots.size and every column, front in slots {
+      back = sheet.back[row][slots.size - 1 - column]
+      is_behind(back.corner, front.corner, page.width, paper_width)
+    }
+  }
 }
 
 // The paper is turned over from left to right. So a face is as far from its left edge as the one
 // behind it is from its right edge.
-pub spec fn backs_up(sheet: MeasuredSheet, measured: MeasuredSignature) -> Bool {
-  opaque
-  paper_width = 2 * measured.corner.left + measured.sheet.width
-  sheet.back.size == sheet.front.size and every row, slots in sheet.front {
-    sheet.back[row].size == slots.size and every column, front in slots {
-      back = sheet.back[row][slots.size - 1 - column]
-      front.corner.top == back.corner.top
-        and front.corner.left == paper_width - (back.corner.left + measured.page.width)
-    }
-  }
+pub spec fn is_behind(back: Corner, front: Corner, width: Distance, paper_width: Distance) -> Bool {
+  front.top == back.top and front.left == paper_width - (back.left + width)
 }
 
 // `leaves` are the folded signature's, from the top down. Each is pushed out by its depth times the
@@ -173,7 +203,8 @@ spec fn clockwise_from(edge: Edge) -> Edge {
 // The space between a page and one edge of the folded signature, as it lies on the table. On the
 // flat sheet, that edge was a crease or the sheet's own edge.
 spec fn margin(edge: Edge, at: Corner, layer: Layer, measured: MeasuredSignature) -> Int {
-  MeasuredSignature { corner, sheet, page, vertical_creases, horizontal_creases, .. } = measured
+  MeasuredSignature { sheet, page, .. } = measured
+  Outline { corner, vertical_creases, horizontal_creases } = measured.back
   left = at.left - (vertical_creases.get(layer.column - 1) else corner.left)
   top = at.top - (horizontal_creases.get(layer.row - 1) else corner.top)
   right =

@@ -5,13 +5,14 @@ import ./plans { Side }
 pub fn write(measurements: Measurements) -> Text {
   var text = "book {extent_text(measurements.book)}\n", sheet_number = 0
   for signature in measurements.signatures {
-    outline = "{corner_text(signature.corner)} {extent_text(signature.sheet)}"
+    size = extent_text(signature.sheet)
     for sheet in signature.sheets {
       sheet_number += 1
       for side in Side.all {
-        text.add("sheet {sheet_number} {side.name} {outline}\n")
-        for left in signature.vertical_creases { text.add("crease left {left}\n") }
-        for top in signature.horizontal_creases { text.add("crease top {top}\n") }
+        outline = signature.outline(side)
+        text.add("sheet {sheet_number} {side.name} {corner_text(outline.corner)} {size}\n")
+        for left in outline.vertical_creases { text.add("crease left {left}\n") }
+        for top in outline.horizontal_creases { text.add("crease top {top}\n") }
         for row in sheet.side(side) {
           for measured in row { text.add(slot_line(measured)) }
         }

@@ -9,7 +9,7 @@ import ./folding { Layer }
 import ./lengths { Dimensions, Distance, Length, Trim, distance }
 import ./measured_rules as rules
 import ./plans { Grid, Side, Signature, Slot, sheets_in }
-import ./schemes { Edge }
+import ./schemes { Edge, Scheme }
 import ./verification { Verified }
 
 pub data Setup {
@@ -33,14 +33,27 @@ pub data Corner { left: Distance, top: Distance }
 // order as the plan's.
 pub data Measurements { book: Extent, signatures: List<MeasuredSignature> }
 
-// All of a signature's sheets have the same outline and creases, on both sides.
+// All of a signature's sheets are the same size, and have the same outlines.
 pub data MeasuredSignature {
-  corner: Corner,
   sheet: Extent,
-  page: Extent,                        // the space that one covers, however it's turned
+  page: Extent,  // the space that one covers, however it's turned
+  front: Outline,
+  back: Outline,
+  sheets: List<MeasuredSheet>,
+}
+
+// Where a sheet and its creases are on one side of the paper.
+pub data Outline {
+  corner: Corner,
   vertical_creases: List<Distance>,    // from the paper's left edge
   horizontal_creases: List<Distance>,  // from its top edge
-  sheets: List<MeasuredSheet>,
+}
+
+pub fn MeasuredSignature.outline(self, side: Side) -> read Outline {
+  match side {
+    :front => @front
+    :back => @back
+  }
 }
 
 pub data MeasuredSheet { front: MeasuredGrid, back: MeasuredGrid }
@@ -75,7 +88,7 @@ pub fn measure(verified: Verified, setup: Setup) -> Measurements {
     every measured in result.signatures {
       rules.is_centred(measured, setup)
         and rules.keeps_pages_clear(measured)
-        and rules.is_back_to_back(measured)
+        and rules.is_back_to_back(measured, setup)
     }
   }
 
@@ -135,7 +148,7 @@ fn measure_signature(
   claim if succeeds { rules.has_slots_of(signature, result) }
   claim if succeeds { rules.is_centred(result, setup) }
   claim if succeeds { rules.keeps_pages_clear(result) }
-  claim if succeeds { rules.is_back_to_back(result) }
+  claim if succeeds { rules.is_back_to_back(result, setup) }
   claim if succeeds {
     rules.lines_up(
       result,
@@ -150,17 +163,16 @@ fn measure_signature(
   panel = Panel { setup, deepest, spine: scheme.spine() }
   Extent { width, height } = panel.size()
   sheet = Extent { width: width * scheme.columns, height: height * scheme.rows }
-  corner = centred(sheet, first_sheet, setup.paper)
+  (front, back) = corners_on_paper(sheet, first_sheet, setup)
   leaves = unfolded_leaves(signature)
   measured = MeasuredSignature {
-    corner,
     sheet,
     page: panel.page(),
-    vertical_creases: creases(corner.left, width, scheme.columns),
-    horizontal_creases: creases(corner.top, height, scheme.rows),
+    front: outline_at(front, panel.size(), scheme),
+    back: outline_at(back, panel.size(), scheme),
     sheets: List.filled_by(signature.sheets.size, index => MeasuredSheet {
-      front: measure_side(signature.sheets[index].front, :front, leaves[index], panel, corner),
-      back: measure_side(signature.sheets[index].back, :back, leaves[index], panel, corner),
+      front: measure_side(signature.sheets[index].front, :front, leaves[index], panel, front),
+      back: measure_side(signature.sheets[index].back, :back, leaves[index], panel, back),
     }),
   }
 
@@ -176,14 +188,32 @@ fn measure_signature(
   measured
 }
 
-fn centred(sheet: Extent, number: Int, stock: Dimensions?) -> Corner {
-  Dimensions { width, height } = stock else return Corner { left: 0, top: 0 }
-  paper = Extent { width: distance(width), height: distance(height) }
+// Returns a sheet's corner on the front of the paper, and on the back.
+fn corners_on_paper(sheet: Extent, number: Int, setup: Setup) -> (Corner, Corner) {
+  paper = if setup.paper is some(stock) {
+    Extent { width: distance(stock.width), height: distance(stock.height) }
+  } else {
+    sheet
+  }
+
   if sheet.width > paper.width or sheet.height > paper.height {
     fail PaperTooSmall { sheet: number, needs: sheet, paper }
   }
 
-  Corner { left: (paper.width - sheet.width) / 2, top: (paper.height - sheet.height) / 2 }
+  spare = Extent { width: paper.width - sheet.width, height: paper.height - sheet.height }
+  front = Corner { left: spare.width / 2, top: spare.height / 2 }
+
+  // The paper is turned from left to right, so the space on the front's right is on the back's
+  // left.
+  (front, Corner { left: spare.width - front.left, top: front.top })
+}
+
+fn outline_at(corner: Corner, panel: Extent, scheme: Scheme) -> Outline {
+  Outline {
+    corner,
+    vertical_creases: creases(corner.left, panel.width, scheme.columns),
+    horizontal_creases: creases(corner.top, panel.height, scheme.rows),
+  }
 }
 
 fn creases(edge: Distance, spacing: Distance, panels: Int) -> List<Distance> {

@@ -26,8 +26,9 @@ test "a quarto's inner leaves have their pages nearer the spine" {
 
   quarto = signatures[0]
   expect quarto.sheet == Extent { width: distance(210.2), height: distance(320) }
-  expect quarto.vertical_creases == [distance(105.1)]
-  expect quarto.horizontal_creases == [distance(160)]
+  expect quarto.front.vertical_creases == [distance(105.1)]
+  expect quarto.front.horizontal_creases == [distance(160)]
+  expect quarto.back == quarto.front
   expect corners(quarto.sheets[0].front) == "5.1,6 105.1,6 5,164 105.2,164"
   expect corners(quarto.sheets[0].back) == "5.1,6 105.1,6 5,164 105.2,164"
 }
@@ -44,7 +45,9 @@ test "sideways pages have sideways panels" {
   folio = measure(planned(4, ["4=top"]), small_book).signatures[0]
   expect folio.page == Extent { width: distance(150), height: distance(100) }
   expect folio.sheet == Extent { width: distance(160), height: distance(210) }
-  expect folio.vertical_creases.is_empty() and folio.horizontal_creases == [distance(105)]
+  expect folio.front.vertical_creases.is_empty()
+  expect folio.front.horizontal_creases == [distance(105)]
+  expect folio.back == folio.front
   expect corners(folio.sheets[0].front) == "4,5 4,105"
   expect corners(folio.sheets[0].back) == "6,5 6,105"
 }
@@ -61,9 +64,11 @@ fn on_paper(size: Str) -> Setup { Setup { ..small_book, paper: Dimensions.parse(
 
 test "each sheet is centred on the paper, to half of the smallest length" {
   signatures = measure(planned(12, ["4=left", "8=top,left"]), on_paper("220.2x320.001")).signatures
-  expect signatures.map(each => "{each.corner.left},{each.corner.top}") == ["5,80.0005", "5,0.0005"]
-  expect signatures[1].vertical_creases == [distance(110.1)]
-  expect "{signatures[1].horizontal_creases[0]}" == "160.0005"
+  side = each(Side.all)
+  outlines = signatures.map(signature => signature.outline(side))
+  expect outlines.map(each => "{each.corner.left},{each.corner.top}") == ["5,80.0005", "5,0.0005"]
+  expect outlines[1].vertical_creases == [distance(110.1)]
+  expect "{outlines[1].horizontal_creases[0]}" == "160.0005"
   expect corners(signatures[0].sheets[0].back) == "10,84.0005 110.2,84.0005"
 }
 
@@ -91,9 +96,10 @@ test "the first sheet that's too wide or too high is named, and is never turned 
 
 // The space between a page and the crease or the sheet's edge that bounds its panel.
 fn margin(signature: MeasuredSignature, at: Position, edge: Edge) -> Distance {
-  MeasuredSignature { corner, sheet, page, .. } = signature
-  across = [corner.left] + signature.vertical_creases + [corner.left + sheet.width]
-  down = [corner.top] + signature.horizontal_creases + [corner.top + sheet.height]
+  MeasuredSignature { sheet, page, .. } = signature
+  Outline { corner, vertical_creases, horizontal_creases } = signature.outline(at.side)
+  across = [corner.left] + vertical_creases + [corner.left + sheet.width]
+  down = [corner.top] + horizontal_creases + [corner.top + sheet.height]
   Corner { left, top } = signature.slot(at).corner
   match edge {
     :left => left - across[at.column - 1]

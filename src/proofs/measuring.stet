@@ -17,13 +17,18 @@ spec fn are_leaves_for(signature: Signature, sheets: [List<List<Leaf>>]) -> Bool
 spec fn is_ruled(measured: MeasuredSignature, panel: Extent, rows: Int, columns: Int) -> Bool {
   measured.sheet.width == panel.width * columns
     and measured.sheet.height == panel.height * rows
-    and measured.vertical_creases.size == columns - 1
-    and measured.horizontal_creases.size == rows - 1
-    and (every index, left in measured.vertical_creases {
-      left == measured.corner.left + panel.width * (index + 1)
+    and is_creased(measured.front, panel, rows, columns)
+    and is_creased(measured.back, panel, rows, columns)
+}
+
+spec fn is_creased(outline: Outline, panel: Extent, rows: Int, columns: Int) -> Bool {
+  outline.vertical_creases.size == columns - 1
+    and outline.horizontal_creases.size == rows - 1
+    and (every index, left in outline.vertical_creases {
+      left == outline.corner.left + panel.width * (index + 1)
     })
-    and every index, top in measured.horizontal_creases {
-      top == measured.corner.top + panel.height * (index + 1)
+    and every index, top in outline.horizontal_creases {
+      top == outline.corner.top + panel.height * (index + 1)
     }
 }
 
@@ -47,15 +52,17 @@ spec fn keeps_to_panels(grid: MeasuredGrid, sheet: Corner, panel: Extent, page: 
 
 proof fn side_is_clear(
   grid: MeasuredGrid,
+  outline: Outline,
   measured: MeasuredSignature,
   panel: Extent,
   rows: Int,
   columns: Int,
 ) {
   require has_shape(grid, rows, columns), is_ruled(measured, panel, rows, columns)
-  require keeps_to_panels(grid, measured.corner, panel, measured.page)
+  require is_creased(outline, panel, rows, columns)
+  require keeps_to_panels(grid, outline.corner, panel, measured.page)
   require measured.page.width > 0, measured.page.height > 0
-  claim rules.is_clear(grid, measured)
+  claim rules.is_clear(grid, outline, measured)
 }
 
 // Each page is at its leaf's margins from the corner of its panel.
@@ -99,25 +106,30 @@ proof fn sheet_keeps_rules(
   panel: Panel,
   rows: Int,
   columns: Int,
+  paper_width: Distance,
 ) {
+  require rules.is_behind(
+    measured.back.corner, measured.front.corner, measured.sheet.width, paper_width,
+  )
   require has_shape(sheet.front, rows, columns), has_shape(sheet.back, rows, columns)
   require is_ruled(measured, panel.size(), rows, columns), measured.page == panel.page()
-  require is_placed(sheet.front, :front, leaves, panel, measured.corner)
-  require is_placed(sheet.back, :back, leaves, panel, measured.corner)
+  require is_placed(sheet.front, :front, leaves, panel, measured.front.corner)
+  require is_placed(sheet.back, :back, leaves, panel, measured.back.corner)
   require every row in leaves {
     every leaf in row { leaf.depth <= panel.deepest }
   }
 
-  claim rules.is_clear(sheet.front, measured), rules.is_clear(sheet.back, measured)
-  claim rules.backs_up(sheet, measured)
+  claim rules.is_clear(sheet.front, measured.front, measured),
+    rules.is_clear(sheet.back, measured.back, measured)
+  claim rules.backs_up(sheet, measured.page, paper_width)
 
   // Each of the front's pages is inside its own panel, which keeps it clear of everything else.
-  side_keeps_to_panels(sheet.front, :front, leaves, panel, measured.corner)
-  side_is_clear(sheet.front, measured, panel.size(), rows, columns)
+  side_keeps_to_panels(sheet.front, :front, leaves, panel, measured.front.corner)
+  side_is_clear(sheet.front, measured.front, measured, panel.size(), rows, columns)
 
   // So is each of the back's.
-  side_keeps_to_panels(sheet.back, :back, leaves, panel, measured.corner)
-  side_is_clear(sheet.back, measured, panel.size(), rows, columns)
+  side_keeps_to_panels(sheet.back, :back, leaves, panel, measured.back.corner)
+  side_is_clear(sheet.back, measured.back, measured, panel.size(), rows, columns)
 }
 
 proof fn sheets_keep_rules(
@@ -128,23 +140,27 @@ proof fn sheets_keep_rules(
 ) {
   spec rows = signature.scheme.rows
   spec columns = signature.scheme.columns
+  spec paper_width = rules.paper_for(measured.sheet, panel.setup).width
 
+  require rules.is_behind(
+    measured.back.corner, measured.front.corner, measured.sheet.width, paper_width,
+  )
   require signature.has_right_shape(), rules.has_slots_of(signature, measured)
   require are_leaves_for(signature, leaves), signature.scheme.size / 2 <= 2 * panel.deepest + 2
   require is_ruled(measured, panel.size(), rows, columns), measured.page == panel.page()
   require every index, sheet in measured.sheets {
-    is_placed(sheet.front, :front, leaves[index], panel, measured.corner)
-      and is_placed(sheet.back, :back, leaves[index], panel, measured.corner)
+    is_placed(sheet.front, :front, leaves[index], panel, measured.front.corner)
+      and is_placed(sheet.back, :back, leaves[index], panel, measured.back.corner)
   }
 
-  claim rules.keeps_pages_clear(measured), rules.is_back_to_back(measured)
+  claim rules.keeps_pages_clear(measured), rules.is_back_to_back(measured, panel.setup)
 
   prove every index, sheet in measured.sheets {
-    rules.is_clear(sheet.front, measured)
-      and rules.is_clear(sheet.back, measured)
-      and rules.backs_up(sheet, measured)
+    rules.is_clear(sheet.front, measured.front, measured)
+      and rules.is_clear(sheet.back, measured.back, measured)
+      and rules.backs_up(sheet, measured.page, paper_width)
   } by {
-    sheet_keeps_rules(sheet, measured, leaves[index], panel, rows, columns)
+    sheet_keeps_rules(sheet, measured, leaves[index], panel, rows, columns, paper_width)
   }
 }
 
@@ -179,7 +195,7 @@ proof fn one_leaf_lines_up(
     has_shape(measured.sheets[sheet].back, rows, columns),
     has_shape(leaves, rows, columns)
   require is_ruled(measured, panel.size(), rows, columns), measured.page == panel.page()
-  require is_placed(measured.sheets[sheet].back, :back, leaves, panel, measured.corner)
+  require is_placed(measured.sheets[sheet].back, :back, leaves, panel, measured.back.corner)
   require is_book_for(book, panel.setup, panel.deepest)
 
   spec leaf = leaves[layer.row][layer.column]
@@ -207,7 +223,7 @@ proof fn leaves_line_up(
   require every index in 0..folded.size { is_leaf_at(leaves, folded, index) }
   require is_ruled(measured, panel.size(), rows, columns), measured.page == panel.page()
   require every index, sheet in measured.sheets {
-    is_placed(sheet.back, :back, leaves[index], panel, measured.corner)
+    is_placed(sheet.back, :back, leaves[index], panel, measured.back.corner)
   }
 
   require is_book_for(book, panel.setup, panel.deepest)
