@@ -1,4 +1,5 @@
 // Lengths in millimetres: those that the binder gives, and those that are worked out from them.
+import ./schemes { Edge }
 
 pub type Millimetres = Decimal(3)
 pub type Length = Millimetres where 0 <= it <= 10_000
@@ -38,6 +39,16 @@ pub fn Trim.parse(text: Str) -> Trim? {
     [some(head), some(fore_edge), some(foot)] => Trim { head, fore_edge, foot }
     else => none
   }
+}
+
+// The strip of the paper that the press holds, and can't print on. Unlike a fold's, its edge is
+// named as you see it from the front.
+pub data Grip { edge: Edge, length: Length }
+
+// Reads an edge and a length, such as "bottom:15".
+pub fn Grip.parse(text: Str) -> Grip? {
+  (edge, some(length)) = text.cut(':') else return none
+  Grip { edge: try Edge.from_name(edge), length: try parse_length(length) }
 }
 
 // A measurement, in ten-thousandths of a millimetre, so that half of any length is exact. It isn't

@@ -29,6 +29,18 @@ test "a trim is three lengths, or one for all three" {
   expect Trim.parse(each("", "4,", "4,5", "4,,6", "4,5,6,", "4,5,6,7", "4, 5, 6", "4,5,x")) is none
 }
 
+test "a grip is an edge and a length, which may be 0" {
+  edge = each(Edge.all)
+  expect Grip.parse("{edge.name}:012.5") == Grip { edge, length: 12.5 }
+  expect Grip.parse("{edge.name}:0") == Grip { edge, length: 0 }
+}
+
+test "nothing else is a grip" {
+  expect Grip.parse(each("", "15", ":15", "head:15", "Top:15", "top-under:15", " top:15")) is none
+  expect Grip.parse(each("top", "top:", "top: 15", "top:-1", "top:0.0001", "top:10000.001")) is none
+  expect Grip.parse(each("15:top", "top=15", "top:1:2", "top:1,left:2")) is none
+}
+
 test "a distance is printed exactly, with no trailing zeros or commas" {
   expect "{distance(0)} {distance(100)} {distance(10_000)} {distance(0.05)}" == "0 100 10000 0.05"
   expect "{distance(10.001) / 2} {distance(1) - distance(1.5)}" == "5.0005 -0.5"

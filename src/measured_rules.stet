@@ -5,7 +5,7 @@ import ./lengths { Distance, distance }
 import ./measuring {
   Corner, Extent, MeasuredGrid, MeasuredSheet, MeasuredSignature, Outline, Setup,
 }
-import ./plans { Grid, Signature }
+import ./plans { Grid, Side, Signature }
 import ./schemes { Edge }
 
 // Each position of the plan is measured once, with the page or blank that the plan has there.
@@ -68,20 +68,49 @@ spec fn are_apart(one: Corner, other: Corner, measured: MeasuredSignature) -> Bo
     or other.top + page.height <= one.top
 }
 
-// Each sheet is the paper itself, or else lies in the middle of it.
-pub spec fn is_centred(measured: MeasuredSignature, setup: Setup) -> Bool {
-  is_in_middle(measured.front.corner, measured.sheet, setup)
-    and is_in_middle(measured.back.corner, measured.sheet, setup)
+// Each sheet lies wholly on the paper.
+pub spec fn is_on_paper(measured: MeasuredSignature, setup: Setup) -> Bool {
+  every side: Side {
+    every edge: Edge { room_at(edge, side, measured, setup) >= 0 }
+  }
 }
 
-spec fn is_in_middle(corner: Corner, sheet: Extent, setup: Setup) -> Bool {
-  if setup.paper is some(paper) {
-    corner.left >= 0
-      and 2 * corner.left + sheet.width == distance(paper.width)
-      and corner.top >= 0
-      and 2 * corner.top + sheet.height == distance(paper.height)
-  } else {
-    corner.left == 0 and corner.top == 0
+// Neither side of a sheet reaches into the gripped strip.
+pub spec fn keeps_off_strip(measured: MeasuredSignature, setup: Setup) -> Bool {
+  if setup.grip is some(grip) {
+    every side: Side {
+      room_at(grip.edge, side, measured, setup) >= distance(grip.length)
+    }
+  }
+}
+
+// A sheet is exactly the grip's length from its edge, and is centred any way that isn't gripped.
+pub spec fn is_where_asked(measured: MeasuredSignature, setup: Setup) -> Bool {
+  every side: Side {
+    is_centred_across =
+      room_at(:left, side, measured, setup) == room_at(:right, side, measured, setup)
+    is_centred_down =
+      room_at(:top, side, measured, setup) == room_at(:bottom, side, measured, setup)
+    if setup.grip is some(grip) {
+      room_at(grip.edge, side, measured, setup) == distance(grip.length)
+        and if grip.edge is :left | :right { is_centred_down } else { is_centred_across }
+    } else {
+      is_centred_across and is_centred_down
+    }
+  }
+}
+
+// The space between one side of a sheet and an edge of the paper. The edge is named from the front,
+// so the left one is on the back's right.
+spec fn room_at(edge: Edge, side: Side, measured: MeasuredSignature, setup: Setup) -> Distance {
+  paper = paper_for(measured.sheet, setup)
+  Corner { left, top } = if side is :front { measured.front.corner } else { measured.back.corner }
+  right = paper.width - left - measured.sheet.width
+  match edge {
+    :left => if side is :front { left } else { right }
+    :right => if side is :front { right } else { left }
+    :top => top
+    :bottom => paper.height - top - measured.sheet.height
   }
 }
 

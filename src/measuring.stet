@@ -6,7 +6,7 @@ part proofs/measuring
 
 import ./bindery
 import ./folding { Layer }
-import ./lengths { Dimensions, Distance, Length, Trim, distance }
+import ./lengths { Dimensions, Distance, Grip, Length, Trim, distance }
 import ./measured_rules as rules
 import ./plans { Grid, Side, Signature, Slot, sheets_in }
 import ./schemes { Edge, Scheme }
@@ -16,9 +16,11 @@ pub data Setup {
   page: Dimensions,  // when it's upright
   trim: Trim = Trim {},
   thickness: Length = 0,
-  // the stock that each sheet is centred on, or none for the sheet itself
+  // the stock that each sheet is printed on, or none for the sheet itself
   paper: Dimensions? = none,
-}
+  // the strip that each sheet lies against, or none for the middle of the paper
+  grip: Grip? = none,
+} where grip is none or paper is not none, "a grip needs a paper"
 
 pub data Extent { width: Distance, height: Distance }
 
@@ -67,6 +69,7 @@ pub fn MeasuredSheet.side(self, side: Side) -> read MeasuredGrid {
   }
 }
 
+// `needs` counts any gripped strip.
 pub data PaperTooSmall { sheet: Int, needs: Extent, paper: Extent }
 
 pub PaperTooSmall is Shown {
@@ -86,7 +89,9 @@ pub fn measure(verified: Verified, setup: Setup) -> Measurements {
 
   claim if succeeds {
     every measured in result.signatures {
-      rules.is_centred(measured, setup)
+      rules.is_on_paper(measured, setup)
+        and rules.keeps_off_strip(measured, setup)
+        and rules.is_where_asked(measured, setup)
         and rules.keeps_pages_clear(measured)
         and rules.is_back_to_back(measured, setup)
     }
@@ -146,7 +151,9 @@ fn measure_signature(
   proved require signature.scheme.size / 2 <= 2 * deepest + 2
   claim if setup.paper is none { succeeds }
   claim if succeeds { rules.has_slots_of(signature, result) }
-  claim if succeeds { rules.is_centred(result, setup) }
+  claim if succeeds { rules.is_on_paper(result, setup) }
+  claim if succeeds { rules.keeps_off_strip(result, setup) }
+  claim if succeeds { rules.is_where_asked(result, setup) }
   claim if succeeds { rules.keeps_pages_clear(result) }
   claim if succeeds { rules.is_back_to_back(result, setup) }
   claim if succeeds {
@@ -196,16 +203,38 @@ fn corners_on_paper(sheet: Extent, number: Int, setup: Setup) -> (Corner, Corner
     sheet
   }
 
-  if sheet.width > paper.width or sheet.height > paper.height {
-    fail PaperTooSmall { sheet: number, needs: sheet, paper }
+  needs = with_strip(sheet, setup.grip)
+  if needs.width > paper.width or needs.height > paper.height {
+    fail PaperTooSmall { sheet: number, needs, paper }
   }
 
   spare = Extent { width: paper.width - sheet.width, height: paper.height - sheet.height }
-  front = Corner { left: spare.width / 2, top: spare.height / 2 }
+  front = corner_on_front(spare, setup.grip)
 
   // The paper is turned from left to right, so the space on the front's right is on the back's
   // left.
   (front, Corner { left: spare.width - front.left, top: front.top })
+}
+
+fn with_strip(sheet: Extent, grip: Grip?) -> Extent {
+  Grip { edge, length } = grip else return sheet
+  if edge.is_vertical() {
+    Extent { ..sheet, width: sheet.width + distance(length) }
+  } else {
+    Extent { ..sheet, height: sheet.height + distance(length) }
+  }
+}
+
+// `spare` is how much larger the paper is than the sheet.
+fn corner_on_front(spare: Extent, grip: Grip?) -> Corner {
+  centred = Corner { left: spare.width / 2, top: spare.height / 2 }
+  Grip { edge, length } = grip else return centred
+  match edge {
+    :left => Corner { ..centred, left: distance(length) }
+    :right => Corner { ..centred, left: spare.width - distance(length) }
+    :top => Corner { ..centred, top: distance(length) }
+    :bottom => Corner { ..centred, top: spare.height - distance(length) }
+  }
 }
 
 fn outline_at(corner: Corner, panel: Extent, scheme: Scheme) -> Outline {

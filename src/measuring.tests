@@ -94,6 +94,50 @@ test "the first sheet that's too wide or too high is named, and is never turned 
   panic("the paper is too small")
 }
 
+fn gripped(size: Str, grip: Str) -> Setup { Setup { ..on_paper(size), grip: Grip.parse(grip) } }
+
+test "sheets of any size lie against the gripped strip, and are centred the other way" {
+  // The sheets are 210.2x160 and 160x210.2.
+  verified = planned(12, ["4=left", "8=top"])
+  (grip, fronts, backs) = each(
+    ("top:15", "44.9,15 70,15", "44.9,15 70,15"),
+    ("bottom:15", "44.9,75 70,24.8", "44.9,75 70,24.8"),
+    ("left:15", "15,45 15,19.9", "74.8,45 125,19.9"),
+    ("right:15", "74.8,45 125,19.9", "15,45 15,19.9"),
+    ("left:0", "0,45 0,19.9", "89.8,45 140,19.9"),
+  )
+
+  signatures = measure(verified, gripped("300x250", grip)).signatures
+  (side, expected) = each((Side.front, fronts), (Side.back, backs))
+  places = signatures.map(signature => signature.outline(side).corner)
+  expect places.map(corner => "{corner.left},{corner.top}").join(" ") == expected
+}
+
+test "creases, pages and blanks move with a gripped sheet, and stay back to back" {
+  quarto = measure(planned(7, ["8=top,left"]), gripped("300x330", "left:15")).signatures[0]
+  expect quarto.sheet == Extent { width: distance(210.2), height: distance(320) }
+  expect quarto.front.vertical_creases == [distance(120.1)]
+  expect quarto.back.vertical_creases == [distance(179.9)]
+  expect quarto.outline(each(Side.all)).horizontal_creases == [distance(165)]
+  expect corners(quarto.sheets[0].front) == "20.1,11 120.1,11 20,169 120.2,169"
+  expect corners(quarto.sheets[0].back) == "79.9,11 179.9,11 79.8,169 180,169"
+}
+
+test "a sheet and its strip may fill the paper exactly, but no more" {
+  quarto = planned(8, ["8=top,left"])
+  edge = each(Edge.all)
+  (width, height) = if edge is :left | :right { (225.2, 320.0) } else { (210.2, 335.0) }
+  _ = measure(quarto, gripped("{width}x{height}", "{edge.name}:15"))
+
+  paper = each("{(width - 0.001).to_fixed(3)}x{height}", "{width}x{(height - 0.001).to_fixed(3)}")
+  _ = measure(quarto, gripped(paper, "{edge.name}:15")) catch e {
+    expect "{e}" == "sheet 1 needs {width}x{height}, but the paper is {paper}"
+    return
+  }
+
+  panic("the paper is too small")
+}
+
 // The space between a page and the crease or the sheet's edge that bounds its panel.
 fn margin(signature: MeasuredSignature, at: Position, edge: Edge) -> Distance {
   MeasuredSignature { sheet, page, .. } = signature
@@ -129,7 +173,7 @@ table head_of(rotation: Rotation) -> Edge {
 
 test "folded as paper in space, the pages keep to their leaves and line up" (_seed: u64) {
   plan = any_handmade_plan()
-  setup = Setup { ..any_setup(), paper: none }
+  setup = Setup { ..any_setup(), paper: none, grip: none }
   Measurements { book, signatures } = measure(verification.verify(plan), setup)
   for index, signature in signatures {
     faces = paper.bindings(plan.signatures[index])
