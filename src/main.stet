@@ -4,7 +4,7 @@ import io
 import system
 import ./books { Book }
 import ./counts { Count, parse_count }
-import ./lengths { Dimensions, Trim, parse_length }
+import ./lengths { Dimensions, Grip, Trim, parse_length }
 import ./listing
 import ./measurement_text
 import ./measuring { Setup }
@@ -49,6 +49,7 @@ data MeasureOptions {
   trim: Text = "3",  // the waste at the head, fore-edge and foot, such as 4,5,6, or one for all
   thickness: Text = "0",  // the paper's thickness, such as 0.1
   paper: Text?,  // the stock's width and height, such as 640x450 (default: each sheet's)
+  grip: Text?,  // the strip of --paper that the press holds, seen from the front, such as bottom:15
 }
 
 Command is cli.Cli
@@ -67,7 +68,8 @@ MeasureOptions is cli.Cli {
   page as "--page SIZE",
   trim as "--trim LENGTHS",
   thickness as "--thickness LENGTH",
-  paper as "--paper SIZE"
+  paper as "--paper SIZE",
+  grip as "--grip EDGE:LENGTH"
 }
 
 table Cause   | exit_code: u8 {
@@ -133,6 +135,12 @@ fn read_setup(options: MeasureOptions) -> Setup {
     parse_length(options.thickness) else fail bad_length("--thickness", "a length, such as 0.1")
   var setup = Setup { page, trim, thickness }
   if options.paper is some(text) { setup.paper = read_dimensions("--paper", text) }
+  if options.grip is some(text) {
+    if setup.paper is none { fail bad_input("--grip needs --paper") }
+    setup.grip = Grip.parse(text)
+      else fail bad_length("--grip", "top, bottom, left or right and a length, such as bottom:15")
+  }
+
   setup
 }
 
