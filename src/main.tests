@@ -896,6 +896,7 @@ test "any plan is measured as it would be by hand" (_seed: u64) with scenarios {
   var options = "--page {page.width}x{page.height} --thickness {thickness}"
   options.add(" --trim {trim.head},{trim.fore_edge},{trim.foot}")
   if setup.paper is some(stock) { options.add(" --paper {stock.width}x{stock.height}") }
+  if setup.grip is some(grip) { options.add(" --grip {grip.edge.name}:{grip.length}") }
 
   var expected = CommandResult { stdout: ruler.measure(plan, setup) } catch e {
     failure(2, e.message)

@@ -6,6 +6,7 @@ import ./lengths { Length }
 import ./measuring { Setup }
 import ./paper
 import ./plans { Plan, Position, Rotation, Side, Signature }
+import ./schemes { Edge }
 
 type Exact = Decimal(4)
 
@@ -48,6 +49,21 @@ fn margins(face: Face, setup: Setup, creep: Exact) -> (Exact, Exact) {
   }
 }
 
+// The width of the gripped strip, if it's along this edge of the paper's front.
+fn strip(setup: Setup, edge: Edge) -> Exact? {
+  grip = try setup.grip
+  if grip.edge == edge { exact(grip.length) } else { none }
+}
+
+// Shares out the spare paper between two opposite edges, and returns the first one's share.
+fn share(spare: Exact, first_strip: Exact?, second_strip: Exact?) -> Exact {
+  match (first_strip, second_strip) {
+    (some(first), _) => first
+    (_, some(second)) => spare - second
+    else => spare.div(2, :down)
+  }
+}
+
 pub data Refusal { message: Text }
 
 // Returns what the command should print.
@@ -59,6 +75,8 @@ pub fn measure(plan: Plan, setup: Setup) -> Text {
   wide = creep + exact(page.width) + exact(trim.fore_edge)
   high = exact(trim.head) + exact(page.height) + exact(trim.foot)
   var text = "book width {shown(exact(page.width) + creep)} height {shown(exact(page.height))}\n"
+  (left_strip, right_strip) = (strip(setup, :left), strip(setup, :right))
+  (top_strip, bottom_strip) = (strip(setup, :top), strip(setup, :bottom))
   var number = 0
   for index, signature in plan.signatures {
     is_sideways = faces[index].any((_, face) => face.rotation is :head_left | :head_right)
@@ -73,14 +91,22 @@ pub fn measure(plan: Plan, setup: Setup) -> Text {
         (width, height)
       }
 
-      if width > paper_width or height > paper_height {
-        needs = "{shown(width)}x{shown(height)}"
+      needed_width = (left_strip else 0) + width + (right_strip else 0)
+      needed_height = (top_strip else 0) + height + (bottom_strip else 0)
+      if needed_width > paper_width or needed_height > paper_height {
+        needs = "{shown(needed_width)}x{shown(needed_height)}"
         stock = "{shown(paper_width)}x{shown(paper_height)}"
         fail Refusal { message: "sheet {number} needs {needs}, but the paper is {stock}" }
       }
 
-      (left, top) = ((paper_width - width).div(2, :down), (paper_height - height).div(2, :down))
+      top = share(paper_height - height, top_strip, bottom_strip)
       for side in Side.all {
+        // Turning the paper over takes the strip to the other hand.
+        left = match side {
+          :front => share(paper_width - width, left_strip, right_strip)
+          :back => share(paper_width - width, right_strip, left_strip)
+        }
+
         text.add("sheet {number} {side.name} left {shown(left)} top {shown(top)}")
         text.add(" width {shown(width)} height {shown(height)}\n")
         for column in 1..columns { text.add("crease left {shown(left + across * column)}\n") }

@@ -3,7 +3,7 @@ import sim
 import ./books { Allowance, Book, Place }
 import ./counts { Count }
 import ./layout
-import ./lengths { Dimensions, Length, Millimetres, Trim }
+import ./lengths { Dimensions, Grip, Length, Millimetres, Trim }
 import ./measuring { Setup }
 import ./plans { Plan, Rotation, Sheet, Side, Signature, Slot }
 import ./schemes { Direction, Edge, Fold, Scheme }
@@ -165,6 +165,9 @@ pub fn any_setup() -> Setup {
 
   if Sim.below(2) == 0 {
     setup.paper = Dimensions { width: 10_000 - any_length(0), height: 10_000 - any_length(0) }
+    if Sim.below(3) > 0 {
+      setup.grip = Grip { edge: sim.one_of(Edge.all), length: any_length(0) }
+    }
   }
 
   setup
