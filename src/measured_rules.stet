@@ -79,7 +79,7 @@ pub spec fn is_on_paper(measured: MeasuredSignature, setup: Setup) -> Bool {
 pub spec fn keeps_off_strip(measured: MeasuredSignature, setup: Setup) -> Bool {
   if setup.grip is some(grip) {
     every side: Side {
-      room_at(grip.edge, side, measured, setup) >= distance(grip.length)
+      room_at(grip.edge, side, measured, setup) >= Int(distance(grip.length))
     }
   }
 }
@@ -92,7 +92,7 @@ pub spec fn is_where_asked(measured: MeasuredSignature, setup: Setup) -> Bool {
     is_centred_down =
       room_at(:top, side, measured, setup) == room_at(:bottom, side, measured, setup)
     if setup.grip is some(grip) {
-      room_at(grip.edge, side, measured, setup) == distance(grip.length)
+      room_at(grip.edge, side, measured, setup) == Int(distance(grip.length))
         and if grip.edge is :left | :right { is_centred_down } else { is_centred_across }
     } else {
       is_centred_across and is_centred_down
@@ -102,16 +102,16 @@ pub spec fn is_where_asked(measured: MeasuredSignature, setup: Setup) -> Bool {
 
 // The space between one side of a sheet and an edge of the paper. The edge is named from the front,
 // so the left one is on the back's right.
-spec fn room_at(edge: Edge, side: Side, measured: MeasuredSignature, setup: Setup) -> Distance {
+spec fn room_at(edge: Edge, side: Side, measured: MeasuredSignature, setup: Setup) -> Int {
   paper = paper_for(measured.sheet, setup)
   Corner { left, top } = if side is :front { measured.front.corner } else { measured.back.corner }
   right = paper.width - left - measured.sheet.width
-  match edge {
+  Int(match edge {
     :left => if side is :front { left } else { right }
     :right => if side is :front { right } else { left }
     :top => top
     :bottom => paper.height - top - measured.sheet.height
-  }
+  })
 }
 
 pub spec fn paper_for(sheet: Extent, setup: Setup) -> Extent {
