@@ -82,3 +82,12 @@ expect_text start 'book width 2621439737.857 height 10000'
 expect_text start 'sheet 1 front left 0 top 0 width 1374394640161570.816 height 30000'
 expect_exit 2 "$PROGRAM" measure wide.plan $largest --paper 10000x10000
 expect_text err 'sheet 1 needs 1374394640161570.816x30000, but the paper is 10000x10000'
+expect_exit 2 "$PROGRAM" measure wide.plan $largest --paper 10000x10000 --grip right:10000
+expect_text err 'sheet 1 needs 1374394640171570.816x30000, but the paper is 10000x10000'
+
+# A million pages against a strip, which is on the other hand on every back.
+expect_exit 0 "$PROGRAM" plan 1000000 -s 16=right,top,left
+mv out large.plan
+expect_exit 0 "$PROGRAM" measure large.plan --page 148x210 --paper 640x450 --grip left:15
+[ "$(grep -c '^sheet .* front left 15 top 9 width 604 ' out)" = 62500 ]
+[ "$(grep -c '^sheet .* back left 21 top 9 width 604 ' out)" = 62500 ]
