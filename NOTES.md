@@ -37,9 +37,9 @@
 - Rows and columns count from 1 at the top left of the side that you're looking at.
 - A rejection names one mistake: a sheet of the wrong shape if there is one, or else the first that a reader would meet.
 - `measure` reads its options before the plan, so a bad length exits with 2 even if the plan would be rejected. A length may have leading zeros, but no sign, and `4,5,6`, `148x210` and `top:15` can't have spaces in them.
-- `--grip EDGE:LENGTH` needs `--paper`, and its edge is in lower case. Every sheet lies exactly that far from that edge, even if the length is 0, and is centred the other way. A sheet that doesn't fit together with the strip is refused, and the strip counts in what it needs.
+- A grip's edge is in lower case. A length of 0 isn't the same as no grip: it puts the sheet against that edge.
 - A blank has no rotation of its own, so it's measured the way up that the folds would need a page to be, even in a signature that's all blanks.
 - Measurements are never rounded, however large. Centring a sheet can give them a fourth decimal place.
 - If a sheet doesn't fit the paper, the warning about sides comes after that message.
-- Only memory limits a book's size, at about 120 MB for a million pages in octavos, 230 MB to measure them, or 480 MB with `--list`. The command exits with 102 if it runs out. Time grows with a sheet's size times its number of folds, so a zigzag of 8,000 folds takes several seconds.
+- Only memory limits a book's size, at about 120 MB for a million pages in octavos, 240 MB to measure them, or 480 MB with `--list`. The command exits with 102 if it runs out. Time grows with a sheet's size times its number of folds, so a zigzag of 8,000 folds takes several seconds.
 - A pipe whose reader stops early, as with `| head`, counts as lost output: the command says so, and exits with 3.

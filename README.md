@@ -82,11 +82,16 @@ left of the space covered, however the page is turned.
 | `--page 148x210` | The width and height of an upright page. It's required. |
 | `--trim 4,5,6` | The waste at the head, the fore-edge and the foot, or one number for all three. The default is 3. |
 | `--thickness 0.1` | The paper's thickness. The default is 0. |
-| `--paper 640x450` | The width and height of your stock. Each sheet is centred on it, and never turned. Without it, the paper is the sheet itself. |
+| `--paper 640x450` | The width and height of your stock. Each sheet is centred on it unless there's a grip, and is never turned. Without it, the paper is the sheet itself. |
+| `--grip bottom:15` | The strip that the press holds, at the paper's `top`, `bottom`, `left` or `right`. Each sheet lies exactly that far from that edge, and is centred the other way. It needs `--paper`. |
 
-A length is in millimetres, up to 10000, with up to three decimal places. Only trim and thickness may
-be 0. If a sheet doesn't fit the paper, the command prints nothing, names the first such sheet, and
-exits with 2.
+A length is in millimetres, up to 10000, with up to three decimal places. Only trim, thickness and a
+grip may be 0. If a sheet and any gripped strip don't fit the paper together, the command prints
+nothing, names the first such sheet, and exits with 2.
+
+A grip's edge is named as you see it from the front. The paper is turned from left to right, so with
+`--grip left:15` a sheet is 15 from the front's left and 15 from the back's right. That keeps its two
+sides back to back.
 
 A leaf's depth is how many leaves lie between it and the nearer end of its signature, and the book's
 creep is the thickness times the greatest depth in the book. The creases divide a sheet into equal
@@ -156,6 +161,9 @@ code: it folds the flat sheets (`folding`) and binds them (`bindery`). `plan_tex
 plans. `measuring` places each page on its folded leaf, and follows the leaf back to the flat sheet.
 Its results are `Distance`s, which print as millimetres, and count ten-thousandths of one. They're in
 the same signatures, sheets, rows and columns as the plan, and `measurement_text` writes them.
+A signature's `front` and `back` give its sheets' corner and creases on each side. A `Setup` that has
+a `paper` may also have a `grip`, such as `Grip { edge: :bottom, length: 15 }` from `lengths`. Making
+one with a grip and no paper panics.
 
 ## How sure it is
 
@@ -202,11 +210,13 @@ the planner chose to put them.
 **Proved of the measurements** that `measuring.measure` returns. The rules are in src/measured_rules.stet.
 - Every position of the plan is measured, with the page or blank that the plan has there.
 - No page or blank crosses a crease, leaves its sheet or overlaps another.
-- The two faces of each leaf are exactly back to back.
+- The two faces of each leaf are exactly back to back, and so are each sheet's edges and creases.
 - Folded in simulation, with each leaf pushed out by its depth times the thickness, all of the book's
   pages line up at head, foot and fore-edge. Beyond each of those edges is just the trim that was
   asked for, and at the fore-edge, as much more as the leaf is pushed out.
-- Each sheet lies within the paper, exactly in its middle. If no paper is given, no plan is refused.
+- On both sides, each sheet lies wholly on the paper, and clear of any gripped strip.
+- With a grip, each sheet is exactly that far from that edge, and centred the other way. Without one,
+  it's exactly in the paper's middle. If no paper is given, no plan is refused.
 - No plan or lengths can crash the measuring or overflow a number, short of running out of memory.
 
 **Only tested.**
@@ -222,10 +232,10 @@ the planner chose to put them.
 - All text: reading options and plans, drawing the sheets, and printing the list. On generated books,
   sheets that are printed from the list are folded by the paper model, and the drawing is compared with
   the list.
-- That the creep is no more than the deepest leaf needs, that a sheet which fits the paper isn't
-  refused, which sheet is named, and that each page's printed rotation points to its measured head. On
-  generated plans, the command's whole output is compared with a model that measures by hand, and the
-  measured pages are folded by the paper model.
-- Reading lengths, converting them to `Distance`s, and printing the measurements.
+- That the creep is no more than the deepest leaf needs, that a sheet which fits the paper with its
+  strip isn't refused, which sheet is named and what it needs, and that each page's printed rotation
+  points to its measured head. On generated plans, the command's whole output is compared with a model
+  that measures by hand, and the measured pages are folded by the paper model.
+- Reading lengths and grips, converting them to `Distance`s, and printing the measurements.
 - That the command hands the planner the request that was typed, on generated requests.
 - The other exit codes, and the command on books of up to a million pages.
