@@ -91,7 +91,8 @@ nothing, names the first such sheet, and exits with 2.
 
 A grip's edge is named as you see it from the front. The paper is turned from left to right, so with
 `--grip left:15` a sheet is 15 from the front's left and 15 from the back's right. That keeps its two
-sides back to back.
+sides back to back. No room is kept at the back's left, so the press has to hold the same edge of the
+paper both times.
 
 A leaf's depth is how many leaves lie between it and the nearer end of its signature, and the book's
 creep is the thickness times the greatest depth in the book. The creases divide a sheet into equal
@@ -167,12 +168,18 @@ one with a grip and no paper panics.
 
 ## How sure it is
 
+The proofs are about plans and numbers inside the program. That those are read and printed correctly
+is only tested. So is the simulation's likeness to real paper, which every rule about the folded book
+relies on.
+
 **Checked on every call.** Every plan, new or edited, goes through the simulation. That's the only way
 to get a `Verified`. The planner's layout isn't proved: if it ever failed the check, the planner would
 panic and return nothing. It would do the same if the simulated book had its blanks anywhere but where
 the planner chose to put them.
 
-**Proved of every plan that passes,** new or edited. Most of these are stated in src/proved.stet.
+**Proved of every plan that passes,** new or edited. A plan is held to the page count, places for
+blanks and folds that it states itself, so editing those changes what's checked. Most of these rules
+are stated in src/proved.stet.
 - Each page of the book is printed exactly once on the flat sheets, and no other page is.
 - The simulation reads each position of the flat sheets exactly once, and reports the page or blank
   that's printed there.
@@ -198,32 +205,34 @@ the planner chose to put them.
 - A plan is for the book that was asked for, and folds each signature as offered. If a sequence was
   given, it has exactly that sequence.
 - Otherwise, no mix of the offered sizes leaves fewer blanks, or as few with fewer signatures.
-- However far a plan from the same schemes could keep odd pages on the right and even ones on the left,
-  even one made by hand, the planner's does too. With a sequence, that's against any plan with at least
-  as many positions. The sharing of the blanks is proved, and that the layout follows it is checked on
-  every call.
+- No plan from the same schemes, even one made by hand, keeps odd pages on the right and even ones on
+  the left further into the book. If you give a sequence, only a plan with fewer positions might. The
+  choice of where the blanks go is proved. That the sheets have them there is checked on every call.
 - A sequence is refused exactly when one of its sizes isn't offered, a size is offered twice, the pages
   or the blanks don't fit, or it has more than 2^48 positions.
-- If it picks the mix and refuses the book, then either a size was offered twice, or no plan from those
-  schemes would pass the check, even one made by hand.
+- Without a sequence, a book is refused only if a size is offered twice, or no plan from those schemes
+  would pass the check, even one made by hand.
 
-**Proved of the measurements** that `measuring.measure` returns. The rules are in src/measured_rules.stet.
+**Proved of the measurements,** whenever `measuring.measure` returns them. The rules are in
+src/measured_rules.stet. They take the paper to be turned from left to right between its two sides.
 - Every position of the plan is measured, with the page or blank that the plan has there.
 - No page or blank crosses a crease, leaves its sheet or overlaps another.
 - The two faces of each leaf are exactly back to back, and so are each sheet's edges and creases.
 - Folded in simulation, with each leaf pushed out by its depth times the thickness, all of the book's
   pages line up at head, foot and fore-edge. Beyond each of those edges is just the trim that was
   asked for, and at the fore-edge, as much more as the leaf is pushed out.
-- On both sides, each sheet lies wholly on the paper, and clear of any gripped strip.
-- With a grip, each sheet is exactly that far from that edge, and centred the other way. Without one,
-  it's exactly in the paper's middle. If no paper is given, no plan is refused.
+- Each sheet lies wholly on the paper. Without a grip, it's exactly in the middle.
+- With a grip, each sheet is clear of the strip, exactly that far from that edge, and centred the other
+  way. The strip is at the same edge of the paper on both sides, so a `left` one is on the back's
+  right. Nothing keeps pages away from the opposite edge.
+- If no paper is given, no plan is refused. That a sheet which fits your paper isn't refused is only
+  tested.
 - No plan or lengths can crash the measuring or overflow a number, short of running out of memory.
 
 **Only tested.**
-- That the simulation puts the faces in the order that paper does, and turns them as paper does. The
-  proofs of "in order and upright" stop at the simulated book. It's compared with traditional
-  impositions, and with a separate model that folds, nests and gathers paper in three dimensions, on
-  generated books with up to six folds and three sheets to a signature.
+- That the simulation puts the faces in the order that paper does, and turns them as paper does. It's
+  compared with traditional impositions, and with a separate model that folds, nests and gathers paper
+  in three dimensions, on generated books with up to six folds and three sheets to a signature.
 - That folds are refused exactly when trimming would cut a leaf loose, by the same model.
 - That the planner's layout always passes the check and follows the sharing, so that it doesn't panic.
 - Which of several equally good mixes wins, and which of several equally good sharings of the blanks.
@@ -232,10 +241,10 @@ the planner chose to put them.
 - All text: reading options and plans, drawing the sheets, and printing the list. On generated books,
   sheets that are printed from the list are folded by the paper model, and the drawing is compared with
   the list.
-- That the creep is no more than the deepest leaf needs, that a sheet which fits the paper with its
-  strip isn't refused, which sheet is named and what it needs, and that each page's printed rotation
-  points to its measured head. On generated plans, the command's whole output is compared with a model
-  that measures by hand, and the measured pages are folded by the paper model.
+- That the creep is no more than the deepest leaf needs, and that the head trim is at the end of the
+  page that its rotation points to. Also which sheet a refusal names, and the size that it asks for. On
+  generated plans, the command's whole output is compared with a model that measures by hand, and the
+  measured pages are folded by the paper model.
 - Reading lengths and grips, converting them to `Distance`s, and printing the measurements.
 - That the command hands the planner the request that was typed, on generated requests.
 - The other exit codes, and the command on books of up to a million pages.
