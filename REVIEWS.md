@@ -35,3 +35,28 @@ Both are deliberate and in NOTES.md, but each could spoil a print run without a 
   and a zigzag of 2,000 folds. None took much over a second, and memory was as NOTES.md says.
 - The library, copied into a new project as the README says. Its example and its tests run, empty
   requests are refused, and a caller's edit to a `Verified` doesn't compile.
+
+## 2027-01-06, a second look (at 97f3104)
+No bug was found. The two gaps above are still there, and still for the owner to decide.
+
+### What was tried
+This review looked where the one above didn't.
+- 2,000 plans written by a separate model, without the planner. They had up to 12 folds, up to seven
+  nested sheets, and blanks in up to eight places. The model folded the printed millimetres as rigid
+  paper, nearly always with a grip. Every page lined up and backed up, and the planner put each
+  position where the model did.
+- 8,000 copies of those plans with up to four edits each, including blanks moved to another place.
+  Every verdict, every position named in a rejection and every warning agreed with the model.
+- 6,000 requests with five to eight places for blanks, most with small maximums, against the best of
+  all sharings. All agreed.
+- A pipe's reader, a pipe's writer and a named pipe that each stall for over five minutes. Also
+  non-blocking pipes, a socket, a terminal, and stopping and resuming the command. Nothing was lost.
+  A limit on file size gives exit code 3, and an interrupt ends the command at once, never with 0.
+- Odd file names, a folder or a closed input as the plan, other ways of writing numbers and options,
+  and arguments that aren't UTF-8. Also plans with CR endings, no-break spaces, a merge marker, or the
+  warning saved into them. Each was read correctly or refused.
+- 20 million pages in folios, octavos and one signature, which took at most 21 seconds a command, and
+  a plan with a million places for blanks. Planning a zigzag of 8,000 folds takes up to 500 MB for only
+  32,004 pages, but no real sheet is folded like that.
+- The library, with a scheme built from `Fold`s and with ragged, reordered and empty plans. Its
+  measurements matched the command's.
