@@ -1,8 +1,5 @@
 # Notes
 
-## Open questions
-- Is `--grip left` or `right` the edge as you see it from the front? The ticket doesn't say, and for now it is. The paper is turned from left to right, so on the back that same edge is on the other hand: with `--grip left:15`, the sheet is 15 from the front's left and 15 from the back's right. Putting it 15 from the left on both sides would break rule 11. So if the press grips the paper's other edge to print the back, no room is kept for that.
-
 ## Rules that must always hold
 1. Every page of my book is printed exactly once.
 2. When I fold, gather and trim the sheets as the plan says, the pages read in order from front to back.
@@ -17,29 +14,20 @@
 11. The two faces of each leaf are measured exactly back to back.
 12. Folded and gathered, with each leaf pushed out by its depth times the thickness, all pages line up at head, foot and fore-edge, whatever the mix of signatures.
 13. Every sheet lies wholly on the paper, and clear of the gripped strip.
-14. Without `--grip`, every answer is as it was before there was such an option.
 
 ## Other rules
-- The binder names the places for blanks (the front, the back, or after a page), each with an optional maximum. The default is the back.
-- The planner picks the mix of signatures from the sizes on offer, unless it's given a sequence.
-- An edited plan is checked against the page count, places and folds that it states itself. So it passes if its last page is blanked and its `pages` line is lowered too. The summary repeats the count and the places.
-- Books are bound on the left. If the last fold is `top` or `bottom`, the pages are printed sideways on the sheet, and come out upright.
+- Books are bound on the left, so the first face is on the right, and the faces alternate from there, blanks included. If the last fold is `top` or `bottom`, the pages are printed sideways on the sheet, and come out upright.
 - A signature's sheets are folded one by one and then nested, not stacked and folded together.
 - A signature is sewn through its last fold, and every other crease is trimmed off. So a gatefold is refused, and every size is a multiple of 4. In a plan's text, such folds count as input that can't be read, with exit code 2.
-- A request gives each size one sequence of folds. An edited plan may fold two signatures of one size differently.
+- An edited plan may fold two signatures of one size differently, though a request can't.
 - Among mixes that are equally good, thicker signatures win, and they come first in the book.
-- The first face of the bound book is on the right, and the faces alternate from there, blanks included. A page is on the wrong side if it's odd and on the left, or even and on the right.
-- If no sharing of the blanks keeps every page on its own side, the book is still planned, and the first page on the wrong side comes as late as it can. Among equally good sharings, the place that's listed first gets as many blanks as it can, then the second, and so on.
-- The warning about sides comes after the output, and is given even if the output was lost. If the warning itself can't be written, nothing else changes.
-- A place for blanks can be listed only once, and after the last page is the same place as the back.
-- `--blanks` and `--sequence` each take one list, and are refused if they're given twice.
+- `--blanks` and `--sequence` each take one list, and are refused if they're given twice. A place for blanks can be listed only once, and after the last page is the same place as the back.
 - In a plan's text, signatures and sheets are numbered in order from 1 through the whole book, and a sheet's front comes before its back. `#` starts a comment. Blank lines, and extra spaces between words or around `=` and `,`, don't matter, but a word such as `4v` or `front:2` can't have a space in it.
 - Rows and columns count from 1 at the top left of the side that you're looking at.
 - A rejection names one mistake: a sheet of the wrong shape if there is one, or else the first that a reader would meet.
-- `measure` reads its options before the plan, so a bad length exits with 2 even if the plan would be rejected. A length may have leading zeros, but no sign, and `4,5,6`, `148x210` and `top:15` can't have spaces in them.
-- A grip's edge is in lower case. A length of 0 isn't the same as no grip: it puts the sheet against that edge.
+- The warning about sides comes last: after the output, or after the message that the output was lost or that a sheet doesn't fit the paper. If the warning itself can't be written, nothing else changes.
+- `measure` reads its options before the plan, so a bad length exits with 2 even if the plan would be rejected. A length may have leading zeros, but no sign. A grip's edge is in lower case, and `4,5,6`, `148x210` and `top:15` can't have spaces in them.
+- A grip of 0 isn't the same as no grip: it puts the sheet against that edge.
 - A blank has no rotation of its own, so it's measured the way up that the folds would need a page to be, even in a signature that's all blanks.
 - Measurements are never rounded, however large. Centring a sheet can give them a fourth decimal place.
-- If a sheet doesn't fit the paper, the warning about sides comes after that message.
 - Only memory limits a book's size, at about 120 MB for a million pages in octavos, 240 MB to measure them, or 480 MB with `--list`. The command exits with 102 if it runs out. Time grows with a sheet's size times its number of folds, so a zigzag of 8,000 folds takes several seconds.
-- A pipe whose reader stops early, as with `| head`, counts as lost output: the command says so, and exits with 3.

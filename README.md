@@ -38,6 +38,10 @@ You can edit it, and check it again:
     $ sed 's/4v/4^/' book.plan | ./impose check -
     impose: rejected: sheet 1 front, row 1, column 2: page 4 comes out upside down
 
+An edited plan is held to the page count, places for blanks and folds that it states itself. So it
+still passes if you blank its last page and lower its `pages` line too. The summary from `check`
+repeats the count and the places, but `measure` prints no summary.
+
 | Option | What it does |
 |-|-|
 | `-s SIZE=FOLDS` | Offers a size of signature. The planner picks the mix that leaves the fewest blanks. |
@@ -56,7 +60,8 @@ the first such page on standard error, and its output and exit code are the same
     impose: warning: page 1 comes out on the left
 
 The exit code is 1 for a rejected plan, 2 for input that can't be read or a request that can't be
-met, and 3 if some of the output was lost, as on a full disk or in a closed pipe.
+met, and 3 if some of the output was lost, as on a full disk or in a pipe whose reader stops
+early, such as `| head`.
 
 ## Measuring the sheets
 
