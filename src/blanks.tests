@@ -1,9 +1,9 @@
 import sim
-import ./samples { any_strict_book }
+import ./samples { any_strict_book, book_of }
 
 // Writes a book of five pages, with a dash for each blank.
 fn padded(allowances: Str, spare: Size) -> Text {
-  pages = pad(Book(5, books.parse_allowances(allowances)), spare)
+  pages = pad(book_of(5, allowances), spare)
   pages.map(page => if page is some(number) { "{number}" } else { "-" }).join("")
 }
 
@@ -111,6 +111,6 @@ test "three places get the best sharing, whatever their order and maximums" {
 
   places.swap(0, each(0..3))
   places.swap(1, each(1..3))
-  book = Book(5, books.parse_allowances(places.join(",")))
+  book = book_of(5, places.join(","))
   for spare in 0..=13 { expect_best_sharing(book, spare) }
 }

@@ -1,9 +1,5 @@
 import ./bindery
-import ./samples { any_scheme, folio, nested_quartos, octavo, row_of }
-
-fn filled(scheme: Scheme) -> Signature {
-  lay_out(scheme, List.filled_by(scheme.size, index => Count.of(index + 1)))
-}
+import ./samples { any_scheme, filled, folio, nested_quartos, octavo, row_of }
 
 test "an octavo gets the traditional imposition" {
   expect filled(Scheme.parse("16=right,top,left")) == octavo()

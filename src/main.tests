@@ -1,9 +1,11 @@
 // These tests run the real main on a simulated machine.
-import sim
 import server/scenarios { CommandResult, run_command, start_command, write_file }
 import ./paper
 import ./ruler
-import ./samples { any_handmade_plan, any_schemes, any_setup, any_strict_book }
+import ./samples {
+  any_handmade_plan, any_schemes, any_sequence, any_setup, any_strict_book, blanks_that_fit,
+  measured_quarto,
+}
 
 fn with_tool(scene: fn()) { scenarios.run(main, autostart: false, scene) }
 
@@ -243,21 +245,15 @@ fn warning_for(plan: Plan) -> Text {
 test "any request gets just the book that it asks for, or is refused" (_seed: u64) with scenarios {
   book = any_strict_book()
   offered = any_schemes()
-  var sequence = List<Scheme>(), positions = 0
-  while positions < book.page_count or Sim.below(3) == 1 {
-    scheme = sim.one_of(offered)
-    positions += scheme.size
-    sequence.push(scheme)
-  }
-
-  spare = positions - book.page_count
+  sequence = any_sequence(book, offered)
+  spare = sequence.sum(scheme => scheme.size) - book.page_count
   places = books.format_allowances(book.allowances)
   schemes = offered.map(scheme => "-s {scheme}").join(" ")
   sizes = sequence.map(scheme => "{scheme.size}").join(",")
   with_tool(() => {
     request = "plan {book.page_count} {schemes} --blanks {places} --sequence {sizes}"
     planned = run_command(request)
-    if book.allowances.sum(allowance => allowance.maximum else spare) < spare {
+    if blanks_that_fit(book, spare) < spare {
       expect planned.exit_code == 2 and planned.stdout == ""
       expect not planned.stderr.contains("warning")
       return
@@ -411,27 +407,8 @@ const folio_plan = """
 
 test "a plan is measured with its trim and creep" with scenarios {
   with_tool(() => {
-    stdout = """
-      book width 100.1 height 150
-      sheet 1 front left 0 top 0 width 210.2 height 320
-      crease left 105.1
-      crease top 160
-      page 5 left 5.1 top 6 rotation 180
-      page 4 left 105.1 top 6 rotation 180
-      blank left 5 top 164
-      page 1 left 105.2 top 164 rotation 0
-      sheet 1 back left 0 top 0 width 210.2 height 320
-      crease left 105.1
-      crease top 160
-      page 3 left 5.1 top 6 rotation 180
-      page 6 left 105.1 top 6 rotation 180
-      page 2 left 5 top 164 rotation 0
-      page 7 left 105.2 top 164 rotation 0
-
-      """
-
     expect measure(quarto_plan, "--page 100x150 --trim 4,5,6 --thickness 0.1")
-      == CommandResult { stdout }
+      == CommandResult { stdout: measured_quarto }
   })
 }
 

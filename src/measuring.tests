@@ -1,14 +1,8 @@
 import ./paper
 import ./planner
 import ./plans { Position, Rotation }
-import ./samples { any_handmade_plan, any_setup, book_of }
+import ./samples { any_handmade_plan, any_setup, book_of, small_book }
 import ./schemes { Scheme }
-
-const small_book = Setup {
-  page: Dimensions { width: 100, height: 150 },
-  trim: Trim { head: 4, fore_edge: 5, foot: 6 },
-  thickness: 0.1,
-}
 
 fn planned(page_count: Int, schemes: [Str]) -> Verified {
   offered = schemes.map(text => Scheme.parse(text))

@@ -81,6 +81,13 @@ fn folded(take prints: List<Print>, folds: [Fold]) -> List<Print> {
   prints
 }
 
+// The model finds this for itself, since the code that it checks relies on `Scheme.spine`.
+fn spine_of(signature: Signature) -> Edge {
+  signature.scheme.folds[signature.scheme.folds.size - 1].edge
+}
+
+// Returns the folded signature's faces, from the top down.
+//
 // Nested sheets, opened at their spines, are a stack with the innermost on the inside of the
 // crease. So this makes every fold but the last in each sheet, stacks them, and closes the whole
 // stack.
@@ -97,7 +104,7 @@ fn bundle(signature: Signature, number: Int, first_sheet: Int) -> List<Print> {
     stack += open
   }
 
-  folded(stack, scheme.folds[last..])
+  folded(stack, scheme.folds[last..]).sorted_by(print => (-print.center.z, -print.normal.z))
 }
 
 // How a reader sees a page turned, when the bundle lies with its spine on their left.
@@ -118,9 +125,8 @@ fn seen(print: Print, printed: Rotation, spine: Edge) -> Rotation {
 pub fn read_book(signatures: [Signature]) -> List<Face> {
   var faces = List<Face>(), first_sheet = 1
   for index, signature in signatures {
-    spine = signature.scheme.folds[signature.scheme.folds.size - 1].edge
-    prints = bundle(signature, index + 1, first_sheet)
-    for print in prints.sorted_by(print => (-print.center.z, -print.normal.z)) {
+    spine = spine_of(signature)
+    for print in bundle(signature, index + 1, first_sheet) {
       Sheet { front, back } = signature.sheets[print.at.sheet - first_sheet]
       grid = if print.at.side is :front { front } else { back }
       slot: Slot = match grid[print.at.row - 1][print.at.column - 1] {
@@ -142,9 +148,9 @@ pub data Binding { at: Position, spine: Edge, head: Edge }
 
 // Returns them for each face of a signature that's bound by itself, from the top down.
 pub fn bindings(signature: Signature) -> List<Binding> {
-  spine = toward(signature.scheme.folds[signature.scheme.folds.size - 1].edge)
+  spine = toward(spine_of(signature))
   head = Vector { x: 0, y: 0, z: 1 }.cross(spine)
-  bundle(signature, 1, 1).sorted_by(print => (-print.center.z, -print.normal.z)).map(print => {
+  bundle(signature, 1, 1).map(print => {
     Binding { at: print.at, spine: print.edge_toward(spine), head: print.edge_toward(head) }
   })
 }

@@ -1,5 +1,7 @@
 import sim
-import ./samples { any_book, any_schemes, any_strict_book, book_of, folio, octavo }
+import ./samples {
+  any_book, any_schemes, any_sequence, any_strict_book, blanks_that_fit, book_of, folio, octavo,
+}
 
 fn octavo_and_folio() -> List<Scheme> {
   [Scheme.parse("4=left"), Scheme.parse("16=right,top,left")]
@@ -58,11 +60,6 @@ fn small_schemes() -> List<Scheme> {
   )
 }
 
-// How many of these spare positions the book's places could take.
-fn blanks_that_fit(book: Book, spare: Int) -> Int {
-  min(spare, book.allowances.sum(allowance => allowance.maximum else spare))
-}
-
 // The fewest positions that hold the pages, found by listing the totals that the sizes can make.
 fn fewest_positions(page_count: Int, offered: [Scheme]) -> Int {
   var totals = Set.of([0]), total = 0
@@ -88,11 +85,7 @@ test "a book is refused exactly when no mix leaves few enough blanks" (_seed: u6
 
 test "a sequence is followed exactly when its blanks fit" (_seed: u64) {
   book = any_strict_book()
-  var sequence = List<Scheme>()
-  while sequence.sum(scheme => scheme.size) < book.page_count or Sim.below(4) == 1 {
-    sequence.push(sim.one_of(small_schemes()))
-  }
-
+  sequence = any_sequence(book, small_schemes())
   sizes = sequence.map(scheme => scheme.size)
   spare = sizes.sum() - book.page_count
   if blanks_that_fit(book, spare) == spare {

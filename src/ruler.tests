@@ -1,11 +1,10 @@
 // Measures a plan as the binder would by hand, a position at a time. It shares no logic with
 // measuring.stet: it goes by how each page is turned, and by which hand its face is on.
-import ./counts { Count }
-import ./layout
 import ./lengths { Length }
 import ./measuring { Setup }
 import ./paper
 import ./plans { Plan, Position, Rotation, Side, Signature }
+import ./samples { filled }
 import ./schemes { Edge }
 
 type Exact = Decimal(4)
@@ -19,7 +18,7 @@ type Face { depth: Int, is_right_hand: Bool, rotation: Rotation }
 // A blank is measured as a page in its place would be, so this fills the signature with pages.
 fn faces_of(signature: Signature) -> Map<Position, Face> {
   size = signature.scheme.size
-  full = layout.lay_out(signature.scheme, List.filled_by(size, index => Count.of(index + 1)))
+  full = filled(signature.scheme)
   var faces = Map<Position, Face>()
   for index, face in paper.read_book([full]) {
     at = face.printed_at

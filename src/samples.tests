@@ -1,4 +1,4 @@
-// Books, sheets and schemes for the tests of several modules.
+// Books, sheets, schemes and lengths for the tests of several modules.
 import sim
 import ./books { Allowance, Book, Place }
 import ./counts { Count }
@@ -42,6 +42,11 @@ pub fn nested_quartos() -> Signature {
   }
 
   Signature { scheme: Scheme.parse("16=top,left"), sheets: [outer, inner] }
+}
+
+// A signature as the layout would print it, with pages from 1 and no blanks.
+pub fn filled(scheme: Scheme) -> Signature {
+  layout.lay_out(scheme, List.filled_by(scheme.size, index => Count.of(index + 1)))
 }
 
 // Sheets of the right shape, with upright pages that are numbered in the order that a plan lists
@@ -102,6 +107,11 @@ pub fn book_of(page_count: Int, blanks: Str) -> Book {
   Book(page_count, books.parse_allowances(blanks))
 }
 
+// How many of these spare positions the book's places could take.
+pub fn blanks_that_fit(book: Book, spare: Int) -> Int {
+  min(spare, book.allowances.sum(allowance => allowance.maximum else spare))
+}
+
 // Draws a book that may have blanks at its front and in its text, and any number at its back.
 pub fn any_book() -> Book {
   page_count = 2 + Sim.below(150)
@@ -135,6 +145,16 @@ pub fn any_schemes() -> List<Scheme> {
   Map.of(List.filled_by(3, _ => any_scheme()), scheme => (scheme.size, scheme)).values()
 }
 
+// Draws enough signatures to hold the book's pages, and sometimes a few more.
+pub fn any_sequence(book: Book, offered: [Scheme]) -> List<Scheme> {
+  var sequence = List<Scheme>()
+  while sequence.sum(scheme => scheme.size) < book.page_count or Sim.below(3) == 1 {
+    sequence.push(sim.one_of(offered))
+  }
+
+  sequence
+}
+
 // Draws a plan that passes, as if made by hand: each signature has folds of its own, and any number
 // of blanks come before the pages and after them.
 pub fn any_handmade_plan() -> Plan {
@@ -154,6 +174,32 @@ pub fn any_handmade_plan() -> Plan {
 
   Plan { book: book_of(page_count, "front,back"), signatures }
 }
+
+pub const small_book = Setup {
+  page: Dimensions { width: 100, height: 150 },
+  trim: Trim { head: 4, fore_edge: 5, foot: 6 },
+  thickness: 0.1,
+}
+
+// Seven pages in one quarto, with the lengths of `small_book`.
+pub const measured_quarto = """
+  book width 100.1 height 150
+  sheet 1 front left 0 top 0 width 210.2 height 320
+  crease left 105.1
+  crease top 160
+  page 5 left 5.1 top 6 rotation 180
+  page 4 left 105.1 top 6 rotation 180
+  blank left 5 top 164
+  page 1 left 105.2 top 164 rotation 0
+  sheet 1 back left 0 top 0 width 210.2 height 320
+  crease left 105.1
+  crease top 160
+  page 3 left 5.1 top 6 rotation 180
+  page 6 left 105.1 top 6 rotation 180
+  page 2 left 5 top 164 rotation 0
+  page 7 left 105.2 top 164 rotation 0
+
+  """
 
 // Draws lengths that are usually small enough for the paper, and sometimes as large as they can be.
 pub fn any_setup() -> Setup {
