@@ -126,8 +126,8 @@ on top.
 
 ## The library
 
-Copy src/ into your project without main.stet and main.tests. The library does no input or output.
-From a file beside its modules:
+Copy src/ into your project without main.stet, main.tests and command_tests/. The library does no
+input or output. From a file beside its modules:
 
 ```stet
 import ./books { Allowance, Book }
