@@ -1,4 +1,4 @@
-// Plans as text, for the tests of more than one command or option.
+// Plans as a binder would have saved them.
 
 pub const folio_plan = """
   pages 4
