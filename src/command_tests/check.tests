@@ -51,6 +51,23 @@ test "an edit that spoils the book is rejected, with its position" with scenario
   })
 }
 
+test "an edited plan is held to the page count that it states itself" with scenarios {
+  with_tool(() => {
+    blanked = mixed_plan.replace("  11^", "blank")
+    write_file("book.plan", blanked)
+    expect run_command("check book.plan") == failure(
+      1,
+      "rejected: sheet 2 back, row 1, column 2: more blanks come after page 10 than are allowed",
+    )
+
+    // An editor's comment and line endings make no difference.
+    shortened = blanked.replace("pages 11\nblanks back", "pages 10\nblanks back # edited")
+    expect run_command("check -", input: shortened.replace("\n", "\r\n")) == CommandResult {
+      stdout: "ok: 10 pages in order and upright, 2 blanks (allowed: back), 2 signatures\n",
+    }
+  })
+}
+
 test "a plan that can't be read is bad input" with scenarios {
   with_tool(() => {
     expect run_command("check x") == failure(2, "\"x\": no such file or folder")

@@ -3,7 +3,9 @@ import server/scenarios { CommandResult, run_command }
 import ../main { with_tool }
 import ./expected { failure, warning }
 import ./measure { run_measure }
-import ./saved_plans { folio_and_quarto_plan, folio_plan, left_handed_plan, mixed_plan }
+import ./saved_plans {
+  folio_and_quarto_plan, folio_plan, left_handed_plan, mixed_plan, sideways_folio_plan,
+}
 
 test "the default trim is 3, and the paper may fit exactly" with scenarios {
   with_tool(() => {
@@ -106,6 +108,26 @@ test "the warning about sides follows a sheet that doesn't fit" with scenarios {
   })
 }
 
+test "a sheet that's too wide by the least length is refused, with its warning" with scenarios {
+  with_tool(() => {
+    plan = """
+      pages 3
+      blanks after-1
+
+      signature 1 4=left
+      sheet 1 front
+           3^     1^
+      sheet 1 back
+        blank     2^
+
+      """
+
+    too_small = "impose: sheet 1 needs 206x156, but the paper is 205.999x156\n"
+    expect run_measure(plan, "--page 100x150 --paper 205.999x156")
+      == CommandResult { exit_code: 2, stderr: too_small + warning(2, "right") }
+  })
+}
+
 test "an octavo leaves room for the grippers at the bottom" with scenarios {
   with_tool(() => {
     plan = """
@@ -196,20 +218,6 @@ test "large and small sheets lie as far from the gripped edge, and may just fit"
 
 test "a grip of 0 puts the sheet at the paper's edge, even with sideways pages" with scenarios {
   with_tool(() => {
-    plan = """
-      pages 4
-      blanks back
-
-      signature 1 4=top
-      sheet 1 front
-           1<
-           4<
-      sheet 1 back
-           2>
-           3>
-
-      """
-
     stdout = """
       book width 100 height 150
       sheet 1 front left 22 top 44 width 156 height 206
@@ -223,8 +231,10 @@ test "a grip of 0 puts the sheet at the paper's edge, even with sideways pages" 
 
       """
 
-    expect run_command("measure - --page 100x150 --paper 200x250 --grip bottom:0", input: plan)
-      == CommandResult { stdout }
+    expect run_command(
+      "measure - --page 100x150 --paper 200x250 --grip bottom:0",
+      input: sideways_folio_plan,
+    ) == CommandResult { stdout }
   })
 }
 
@@ -244,6 +254,61 @@ test "a strip on the front's left is on the back's right" with scenarios {
       """
 
     expect run_measure(folio_plan, "--page 100x150 --paper 300x200 --grip left:10")
+      == CommandResult { stdout }
+  })
+}
+
+test "a strip on the left moves every sheet, with its trim and creep" with scenarios {
+  with_tool(() => {
+    stdout = """
+      book width 100.1 height 150
+      sheet 1 front left 12 top 5 width 210.2 height 320
+      crease left 117.1
+      crease top 165
+      page 5 left 17.1 top 11 rotation 180
+      page 4 left 117.1 top 11 rotation 180
+      page 8 left 17 top 169 rotation 0
+      page 1 left 117.2 top 169 rotation 0
+      sheet 1 back left 17.8 top 5 width 210.2 height 320
+      crease left 122.9
+      crease top 165
+      page 3 left 22.9 top 11 rotation 180
+      page 6 left 122.9 top 11 rotation 180
+      page 2 left 22.8 top 169 rotation 0
+      page 7 left 123 top 169 rotation 0
+      sheet 2 front left 12 top 85 width 210.2 height 160
+      crease left 117.1
+      blank left 17 top 89
+      page 9 left 117.2 top 89 rotation 0
+      sheet 2 back left 17.8 top 85 width 210.2 height 160
+      crease left 122.9
+      page 10 left 22.8 top 89 rotation 0
+      page 11 left 123 top 89 rotation 0
+
+      """
+
+    options = "--page 100x150 --trim 4,5,6 --thickness 0.1 --paper 240x330 --grip left:12"
+    expect run_measure(mixed_plan, options) == CommandResult { stdout }
+  })
+}
+
+test "a strip on the right may leave sideways pages just enough room" with scenarios {
+  with_tool(() => {
+    stdout = """
+      book width 100 height 150
+      sheet 1 front left 0 top 2 width 156 height 206
+      crease top 105
+      page 1 left 2 top 5 rotation 270
+      page 4 left 2 top 105 rotation 270
+      sheet 1 back left 10.5 top 2 width 156 height 206
+      crease top 105
+      page 2 left 14.5 top 5 rotation 90
+      page 3 left 14.5 top 105 rotation 90
+
+      """
+
+    options = "--page 100x150 --trim 2,3,4 --paper 166.5x210 --grip right:10.5"
+    expect run_command("measure - {options}", input: sideways_folio_plan)
       == CommandResult { stdout }
   })
 }

@@ -13,6 +13,62 @@ fn expect_plan(request: Str, sheets: Str, stderr: Str = "") {
   expect run_command("plan {request}") == CommandResult { stdout: "{comments}\n{sheets}", stderr }
 }
 
+test "two signatures of a middle size win over a thick one and two thin ones" with scenarios {
+  with_tool(() => {
+    expect_plan(
+      "23 -s 16=right,top,left -s 12=top:1,bottom-under,left -s 4=left",
+      """
+        pages 23
+        blanks back
+
+        signature 1 12=top:1,bottom-under,left
+        sheet 1 front
+             7v     6v
+            10^     3^
+            11v     2v
+        sheet 1 back
+             5v     8v
+             4^     9^
+             1v    12v
+
+        signature 2 12=top:1,bottom-under,left
+        sheet 2 front
+            19v    18v
+            22^    15^
+            23v    14v
+        sheet 2 back
+            17v    20v
+            16^    21^
+            13v  blank
+
+        """,
+    )
+  })
+}
+
+test "the list follows nested sheets, and then a sideways one" with scenarios {
+  with_tool(() => {
+    stdout = """
+       page  signature  sheet  side   row  column  rotation
+          1          1      1  front    1       2         0
+          2          1      1  back     1       1         0
+          3          1      2  front    1       2         0
+          4          1      2  back     1       1         0
+          5          1      2  back     1       2         0
+          6          1      2  front    1       1         0
+          7          1      1  back     1       2         0
+          8          1      1  front    1       1         0
+          9          2      3  front    1       1       270
+         10          2      3  back     1       1        90
+         11          2      3  back     2       1        90
+      blank          2      3  front    2       1         -
+
+      """
+
+    expect run_command("plan 11 -s 8=left -s 4=top --list") == CommandResult { stdout }
+  })
+}
+
 test "the binder's sequence and blank places are followed" with scenarios {
   with_tool(() => {
     plan = run_command("plan 10 -s 8=top,left -s 4=left --sequence 4,8 --blanks front").stdout

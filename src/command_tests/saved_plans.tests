@@ -12,6 +12,20 @@ pub const folio_plan = """
 
   """
 
+pub const sideways_folio_plan = """
+  pages 4
+  blanks back
+
+  signature 1 4=top
+  sheet 1 front
+       1<
+       4<
+  sheet 1 back
+       2>
+       3>
+
+  """
+
 pub const quarto_plan = """
   pages 7
   blanks back
