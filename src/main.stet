@@ -119,57 +119,62 @@ fn summary(verified: Verified) -> Text {
   "ok: {pages} in order and upright, {blanks} (allowed: {allowed}), {bundles}\n"
 }
 
-fn bad_length(option: Str, expected: Str) -> Failure {
+// Each of `measure`'s options has a length in it, so the message says what a length may be.
+fn bad_option(option: Str, expected: Str) -> Failure {
   bad_input("{option}: expected {expected} (millimetres up to 10000, with up to three decimals)")
 }
 
 fn read_dimensions(option: Str, text: Str) -> Dimensions {
-  Dimensions.parse(text) else fail bad_length(option, "a width and height above 0, such as 148x210")
+  Dimensions.parse(text) else fail bad_option(option, "a width and height above 0, such as 148x210")
 }
 
 fn read_setup(options: MeasureOptions) -> Setup {
   page = read_dimensions("--page", options.page)
   trim =
-    Trim.parse(options.trim) else fail bad_length("--trim", "one length or three, such as 4,5,6")
+    Trim.parse(options.trim) else fail bad_option("--trim", "one length or three, such as 4,5,6")
   thickness =
-    parse_length(options.thickness) else fail bad_length("--thickness", "a length, such as 0.1")
+    parse_length(options.thickness) else fail bad_option("--thickness", "a length, such as 0.1")
   var setup = Setup { page, trim, thickness }
   if options.paper is some(text) { setup.paper = read_dimensions("--paper", text) }
   if options.grip is some(text) {
     if setup.paper is none { fail bad_input("--grip needs --paper") }
     setup.grip = Grip.parse(text)
-      else fail bad_length("--grip", "top, bottom, left or right and a length, such as bottom:15")
+      else fail bad_option("--grip", "top, bottom, left or right and a length, such as bottom:15")
   }
 
   setup
 }
 
-// A plan that has passed gets its warning, even if it then turns out not to fit the paper.
-type Output { answer: Answer, first_on_wrong_side: Count? }
-type Answer = text(Text) | refusal(Failure)
+// A plan that has passed, and what the command is to print about it.
+type Job { verified: Verified, view: View }
+type View = sheets | list | summary | measurements(Setup)
 
-fn measurements(verified: Verified, setup: Setup) -> Answer {
-  measured = measuring.measure(verified, setup) catch e { return :refusal(bad_input("{e}")) }
-  :text(measurement_text.write(measured))
-}
-
-fn run(command: Command) -> Output {
+fn job_for(command: Command) -> Job {
   match command {
-    :plan(options) => {
-      verified = make_plan(options)
-      text = if options.list { listing.write(verified) } else { plan_text.write(verified.plan) }
-      Output { answer: :text(text), first_on_wrong_side: verified.first_on_wrong_side() }
+    :plan(options) => Job {
+      verified: make_plan(options),
+      view: if options.list { :list } else { :sheets },
     }
-    :check(options) => {
-      verified = check_plan(options.file)
-      text = if options.list { listing.write(verified) } else { summary(verified) }
-      Output { answer: :text(text), first_on_wrong_side: verified.first_on_wrong_side() }
+    :check(options) => Job {
+      verified: check_plan(options.file),
+      view: if options.list { :list } else { :summary },
     }
     :measure(options) => {
-      setup = read_setup(options)
-      verified = check_plan(options.file)
-      answer = measurements(verified, setup)
-      Output { answer, first_on_wrong_side: verified.first_on_wrong_side() }
+      setup = read_setup(options)  // A bad option is refused before the plan is read.
+      Job { verified: check_plan(options.file), view: :measurements(setup) }
+    }
+  }
+}
+
+fn output_of(job: Job) -> Text {
+  Job { verified, view } = job
+  match view {
+    :sheets => plan_text.write(verified.plan)
+    :list => listing.write(verified)
+    :summary => summary(verified)
+    :measurements(setup) => {
+      measured = measuring.measure(verified, setup) catch e { fail bad_input("{e}") }
+      measurement_text.write(measured)
     }
   }
 }
@@ -209,13 +214,11 @@ fn main() -> u8 {
     return print(e.help.map(line => "{line}\n").join(""))
   }
 
-  output = run(command) catch failure { return report(failure) }
-  exit_code = match output.answer {
-    :text(text) => print(text)
-    :refusal(failure) => report(failure)
-  }
+  job = job_for(command) catch failure { return report(failure) }
+  exit_code = print(output_of(job)) catch failure { report(failure) }
 
-  // This comes last, so that a long plan doesn't push it off the screen.
-  if output.first_on_wrong_side is some(page) { warn_of_wrong_side(page) }
+  // A plan that has passed gets its warning, even if it didn't fit the paper or the output was
+  // lost. The warning comes last, so that a long plan doesn't push it off the screen.
+  if job.verified.first_on_wrong_side() is some(page) { warn_of_wrong_side(page) }
   exit_code
 }
