@@ -49,19 +49,13 @@ table rotation(head: Edge, side: Side) -> Rotation {
 }
 
 // Where a leaf is on the table, at some stage of unfolding.
-type Leaf {
-  row: Int = 0,
-  column: Int = 0,
-  depth: Int,  // how many layers lie on it
-  head: Edge,
-  is_recto_up: Bool = true,
-}
+type Leaf { row: Int = 0, column: Int = 0, layers_above: Int, head: Edge, is_recto_up: Bool = true }
 
 // Returns where each of a sheet's leaves lies when it's flat, in reading order.
 fn trace_leaves(scheme: Scheme) -> List<Leaf> {
   creases = creases_of(scheme)
-  List.filled_by(scheme.leaves_per_sheet(), depth => {
-    var leaf = Leaf { depth, head: head_beside(scheme.spine()) }
+  List.filled_by(scheme.leaves_per_sheet(), layers_above => {
+    var leaf = Leaf { layers_above, head: head_beside(scheme.spine()) }
     for crease in reverse creases { leaf.unfold(crease) }
     leaf
   })
@@ -109,11 +103,11 @@ fn Leaf.unfold(edit self, crease: Crease) {
   stayed = from_edge[width + from_crease] * along[offset]
   is_flap_upper = fold.direction is :over
   upper = if is_flap_upper { flap } else { stayed }
-  is_in_flap = (@depth < upper) == is_flap_upper
-  if @depth >= upper { @depth -= upper }
+  is_in_flap = (@layers_above < upper) == is_flap_upper
+  if @layers_above >= upper { @layers_above -= upper }
 
   if is_in_flap {
-    @depth = flap - 1 - @depth
+    @layers_above = flap - 1 - @layers_above
     @is_recto_up = not @is_recto_up
     if @head.is_vertical() == fold.edge.is_vertical() { @head = opposite(@head) }
   }

@@ -2,6 +2,8 @@
 //
 // It places each page on its leaf in the folded signature, and then follows the leaf back to the
 // flat sheet. So it goes by the folds alone, and a blank is measured just as a page is.
+//
+// The creases divide a flat sheet into a grid of panels. Folded, each panel is a leaf in a pile.
 part proofs/measuring
 
 import ./bindery
@@ -171,24 +173,24 @@ fn measure_signature(
   Extent { width, height } = panel.size()
   sheet = Extent { width: width * scheme.columns, height: height * scheme.rows }
   (front, back) = corners_on_paper(sheet, first_sheet, setup)
-  leaves = unfolded_leaves(signature)
+  poses = poses_of(signature)
   measured = MeasuredSignature {
     sheet,
     page: panel.page(),
     front: outline_at(front, panel.size(), scheme),
     back: outline_at(back, panel.size(), scheme),
     sheets: List.filled_by(signature.sheets.size, index => MeasuredSheet {
-      front: measure_side(signature.sheets[index].front, :front, leaves[index], panel, front),
-      back: measure_side(signature.sheets[index].back, :back, leaves[index], panel, back),
+      front: measure_side(signature.sheets[index].front, :front, poses[index], panel, front),
+      back: measure_side(signature.sheets[index].back, :back, poses[index], panel, back),
     }),
   }
 
-  proof sheets_keep_rules(signature, measured, leaves, panel)
+  proof sheets_keep_rules(signature, measured, poses, panel)
   proof leaves_line_up(
     signature,
     measured,
     bindery.leaves_of(signature),
-    leaves,
+    poses,
     panel,
     trimmed_book(setup, deepest),
   )
@@ -249,51 +251,51 @@ fn creases(edge: Distance, spacing: Distance, panels: Int) -> List<Distance> {
   List.filled_by(panels - 1, index => edge + spacing * (index + 1))
 }
 
-// What becomes of a panel when its signature is folded.
-type Leaf { depth: Depth = 0, is_flipped_sideways: Bool = false, is_flipped_endways: Bool = false }
+// How a panel lies once its signature is folded.
+type Pose { depth: Depth = 0, is_flipped_sideways: Bool = false, is_flipped_endways: Bool = false }
 
-// Returns each sheet's leaves by row and column, as they lay on the table with its back up.
-fn unfolded_leaves(signature: Signature) -> List<List<List<Leaf>>> {
+// Returns each panel's pose by sheet, row and column, as the flat sheet lies with its back up.
+fn poses_of(signature: Signature) -> List<List<List<Pose>>> {
   proved require signature.has_right_shape()
-  claim are_leaves_for(signature, result)
+  claim are_poses_for(signature, result)
   claim every index in 0..signature.scheme.size / 2 {
-    is_leaf_at(result, bindery.leaves_of(signature), index)
+    has_pose_of_leaf(result, bindery.leaves_of(signature), index)
   }
 
-  flat = List.filled(signature.scheme.rows, List.filled(signature.scheme.columns, Leaf {}))
-  var sheets = List.filled(signature.sheets.size, flat)
+  flat = List.filled(signature.scheme.rows, List.filled(signature.scheme.columns, Pose {}))
+  var poses = List.filled(signature.sheets.size, flat)
   leaves = bindery.leaves_of(signature)
   for index, (sheet, layer) in leaves {
-    invariant are_leaves_for(signature, sheets)
-    invariant every earlier in 0..index { is_leaf_at(sheets, leaves, earlier) }
+    invariant are_poses_for(signature, poses)
+    invariant every earlier in 0..index { has_pose_of_leaf(poses, leaves, earlier) }
 
-    sheets[sheet][layer.row][layer.column] = Leaf {
+    poses[sheet][layer.row][layer.column] = Pose {
       depth: min(index, leaves.size - 1 - index),
       is_flipped_sideways: layer.is_flipped_sideways,
       is_flipped_endways: layer.is_flipped_endways,
     }
   }
 
-  sheets
+  poses
 }
 
 fn measure_side(
   grid: Grid,
   side: Side,
-  leaves: [List<Leaf>],
+  poses: [List<Pose>],
   panel: Panel,
   sheet: Corner,
 ) -> MeasuredGrid {
-  proved require leaves.size == grid.size
-  proved require every row, slots in grid { leaves[row].size == slots.size }
+  proved require poses.size == grid.size
+  proved require every row, slots in grid { poses[row].size == slots.size }
   claim rules.same_slots(grid, result)
-  claim is_placed(result, side, leaves, panel, sheet)
+  claim is_placed(result, side, poses, panel, sheet)
 
   Extent { width, height } = panel.size()
   List.filled_by(grid.size, row => List.filled_by(grid[row].size, column => {
     // The front lay face down, so its columns ran from right to left on the table.
-    leaf = leaves[row][if side is :front { grid[row].size - 1 - column } else { column }]
-    (left, top) = panel.margins_when_flat(leaf, side)
+    pose = poses[row][if side is :front { grid[row].size - 1 - column } else { column }]
+    (left, top) = panel.margins_when_flat(pose, side)
     corner = Corner {
       left: sheet.left + width * column + left,
       top: sheet.top + height * row + top,
@@ -347,12 +349,12 @@ fn Panel.margins_when_folded(self, depth: Depth) -> (Distance, Distance) {
 
 // The same, on one side of the flat sheet. Each time that a leaf is turned over, two opposite
 // margins change places, and the front is turned over once more to be seen.
-fn Panel.margins_when_flat(self, leaf: Leaf, side: Side) -> (Distance, Distance) {
-  (left, top) = @margins_when_folded(leaf.depth)
+fn Panel.margins_when_flat(self, pose: Pose, side: Side) -> (Distance, Distance) {
+  (left, top) = @margins_when_folded(pose.depth)
   right = @size().width - @page().width - left
   bottom = @size().height - @page().height - top
   (
-    if leaf.is_flipped_sideways != (side is :front) { right } else { left },
-    if leaf.is_flipped_endways { bottom } else { top },
+    if pose.is_flipped_sideways != (side is :front) { right } else { left },
+    if pose.is_flipped_endways { bottom } else { top },
   )
 }

@@ -5,10 +5,10 @@ spec fn has_shape<T: Exact>(grid: [List<T>], rows: Int, columns: Int) -> Bool {
   grid.size == rows and every row in grid { row.size == columns }
 }
 
-spec fn are_leaves_for(signature: Signature, sheets: [List<List<Leaf>>]) -> Bool {
-  sheets.size == signature.sheets.size and every sheet in sheets {
+spec fn are_poses_for(signature: Signature, poses: [List<List<Pose>>]) -> Bool {
+  poses.size == signature.sheets.size and every sheet in poses {
     has_shape(sheet, signature.scheme.rows, signature.scheme.columns) and every row in sheet {
-      every leaf in row { 0 <= leaf.depth <= (signature.scheme.size / 2 - 1) / 2 }
+      every pose in row { 0 <= pose.depth <= (signature.scheme.size / 2 - 1) / 2 }
     }
   }
 }
@@ -69,15 +69,15 @@ proof fn side_is_clear(
 spec fn is_placed(
   grid: MeasuredGrid,
   side: Side,
-  leaves: [List<Leaf>],
+  poses: [List<Pose>],
   panel: Panel,
   sheet: Corner,
 ) -> Bool {
   opaque
-  grid.size <= leaves.size and every row, slots in grid {
-    slots.size <= leaves[row].size and every column, each in slots {
-      leaf = leaves[row][if side is :front { slots.size - 1 - column } else { column }]
-      margins = panel.margins_when_flat(leaf, side)
+  grid.size <= poses.size and every row, slots in grid {
+    slots.size <= poses[row].size and every column, each in slots {
+      pose = poses[row][if side is :front { slots.size - 1 - column } else { column }]
+      margins = panel.margins_when_flat(pose, side)
       each.corner.left == sheet.left + panel.size().width * column + margins.0
         and each.corner.top == sheet.top + panel.size().height * row + margins.1
     }
@@ -87,13 +87,13 @@ spec fn is_placed(
 proof fn side_keeps_to_panels(
   grid: MeasuredGrid,
   side: Side,
-  leaves: [List<Leaf>],
+  poses: [List<Pose>],
   panel: Panel,
   corner: Corner,
 ) {
-  require is_placed(grid, side, leaves, panel, corner)
-  require every row in leaves {
-    every leaf in row { leaf.depth <= panel.deepest }
+  require is_placed(grid, side, poses, panel, corner)
+  require every row in poses {
+    every pose in row { pose.depth <= panel.deepest }
   }
 
   claim keeps_to_panels(grid, corner, panel.size(), panel.page())
@@ -102,7 +102,7 @@ proof fn side_keeps_to_panels(
 proof fn sheet_keeps_rules(
   sheet: MeasuredSheet,
   measured: MeasuredSignature,
-  leaves: [List<Leaf>],
+  poses: [List<Pose>],
   panel: Panel,
   rows: Int,
   columns: Int,
@@ -113,10 +113,10 @@ proof fn sheet_keeps_rules(
   )
   require has_shape(sheet.front, rows, columns), has_shape(sheet.back, rows, columns)
   require is_ruled(measured, panel.size(), rows, columns), measured.page == panel.page()
-  require is_placed(sheet.front, :front, leaves, panel, measured.front.corner)
-  require is_placed(sheet.back, :back, leaves, panel, measured.back.corner)
-  require every row in leaves {
-    every leaf in row { leaf.depth <= panel.deepest }
+  require is_placed(sheet.front, :front, poses, panel, measured.front.corner)
+  require is_placed(sheet.back, :back, poses, panel, measured.back.corner)
+  require every row in poses {
+    every pose in row { pose.depth <= panel.deepest }
   }
 
   claim rules.is_clear(sheet.front, measured.front, measured),
@@ -124,18 +124,18 @@ proof fn sheet_keeps_rules(
   claim rules.backs_up(sheet, measured.page, paper_width)
 
   // Each of the front's pages is inside its own panel, which keeps it clear of everything else.
-  side_keeps_to_panels(sheet.front, :front, leaves, panel, measured.front.corner)
+  side_keeps_to_panels(sheet.front, :front, poses, panel, measured.front.corner)
   side_is_clear(sheet.front, measured.front, measured, panel.size(), rows, columns)
 
   // So is each of the back's.
-  side_keeps_to_panels(sheet.back, :back, leaves, panel, measured.back.corner)
+  side_keeps_to_panels(sheet.back, :back, poses, panel, measured.back.corner)
   side_is_clear(sheet.back, measured.back, measured, panel.size(), rows, columns)
 }
 
 proof fn sheets_keep_rules(
   signature: Signature,
   measured: MeasuredSignature,
-  leaves: [List<List<Leaf>>],
+  poses: [List<List<Pose>>],
   panel: Panel,
 ) {
   spec rows = signature.scheme.rows
@@ -146,11 +146,11 @@ proof fn sheets_keep_rules(
     measured.back.corner, measured.front.corner, measured.sheet.width, paper_width,
   )
   require signature.has_right_shape(), rules.has_slots_of(signature, measured)
-  require are_leaves_for(signature, leaves), signature.scheme.size / 2 <= 2 * panel.deepest + 2
+  require are_poses_for(signature, poses), signature.scheme.size / 2 <= 2 * panel.deepest + 2
   require is_ruled(measured, panel.size(), rows, columns), measured.page == panel.page()
   require every index, sheet in measured.sheets {
-    is_placed(sheet.front, :front, leaves[index], panel, measured.front.corner)
-      and is_placed(sheet.back, :back, leaves[index], panel, measured.back.corner)
+    is_placed(sheet.front, :front, poses[index], panel, measured.front.corner)
+      and is_placed(sheet.back, :back, poses[index], panel, measured.back.corner)
   }
 
   claim rules.keeps_pages_clear(measured), rules.is_back_to_back(measured, panel.setup)
@@ -160,20 +160,21 @@ proof fn sheets_keep_rules(
       and rules.is_clear(sheet.back, measured.back, measured)
       and rules.backs_up(sheet, measured.page, paper_width)
   } by {
-    sheet_keeps_rules(sheet, measured, leaves[index], panel, rows, columns, paper_width)
+    sheet_keeps_rules(sheet, measured, poses[index], panel, rows, columns, paper_width)
   }
 }
 
-spec fn is_leaf_at(sheets: [List<List<Leaf>>], leaves: [(Int, Layer)], index: Int) -> Bool {
+// The panel that became the leaf at this index has that leaf's depth and flips.
+spec fn has_pose_of_leaf(poses: [List<List<Pose>>], leaves: [(Int, Layer)], index: Int) -> Bool {
   require 0 <= index < leaves.size
 
   (sheet, layer) = leaves[index]
-  0 <= sheet < sheets.size
-    and 0 <= layer.row < sheets[sheet].size
-    and 0 <= layer.column < sheets[sheet][layer.row].size
-    and sheets[sheet][layer.row][layer.column].depth == min(index, leaves.size - 1 - index)
-    and sheets[sheet][layer.row][layer.column].is_flipped_sideways == layer.is_flipped_sideways
-    and sheets[sheet][layer.row][layer.column].is_flipped_endways == layer.is_flipped_endways
+  0 <= sheet < poses.size
+    and 0 <= layer.row < poses[sheet].size
+    and 0 <= layer.column < poses[sheet][layer.row].size
+    and poses[sheet][layer.row][layer.column].depth == min(index, leaves.size - 1 - index)
+    and poses[sheet][layer.row][layer.column].is_flipped_sideways == layer.is_flipped_sideways
+    and poses[sheet][layer.row][layer.column].is_flipped_endways == layer.is_flipped_endways
 }
 
 spec fn is_book_for(book: Extent, setup: Setup, deepest: Int) -> Bool {
@@ -185,7 +186,7 @@ proof fn one_leaf_lines_up(
   measured: MeasuredSignature,
   sheet: Int,
   layer: Layer,
-  leaves: [List<Leaf>],
+  poses: [List<Pose>],
   panel: Panel,
   book: Extent,
   rows: Int,
@@ -193,24 +194,24 @@ proof fn one_leaf_lines_up(
 ) {
   require rules.is_measured(sheet, layer, measured),
     has_shape(measured.sheets[sheet].back, rows, columns),
-    has_shape(leaves, rows, columns)
+    has_shape(poses, rows, columns)
   require is_ruled(measured, panel.size(), rows, columns), measured.page == panel.page()
-  require is_placed(measured.sheets[sheet].back, :back, leaves, panel, measured.back.corner)
+  require is_placed(measured.sheets[sheet].back, :back, poses, panel, measured.back.corner)
   require is_book_for(book, panel.setup, panel.deepest)
 
-  spec leaf = leaves[layer.row][layer.column]
+  spec pose = poses[layer.row][layer.column]
 
-  require leaf.is_flipped_sideways == layer.is_flipped_sideways,
-    leaf.is_flipped_endways == layer.is_flipped_endways
+  require pose.is_flipped_sideways == layer.is_flipped_sideways,
+    pose.is_flipped_endways == layer.is_flipped_endways
 
-  claim rules.leaf_lines_up(measured, panel.spine, sheet, layer, leaf.depth, panel.setup, book)
+  claim rules.leaf_lines_up(measured, panel.spine, sheet, layer, pose.depth, panel.setup, book)
 }
 
 proof fn leaves_line_up(
   signature: Signature,
   measured: MeasuredSignature,
-  folded: [(Int, Layer)],
-  leaves: [List<List<Leaf>>],
+  leaves: [(Int, Layer)],
+  poses: [List<List<Pose>>],
   panel: Panel,
   book: Extent,
 ) {
@@ -219,31 +220,31 @@ proof fn leaves_line_up(
 
   require signature.has_right_shape(),
     rules.has_slots_of(signature, measured),
-    are_leaves_for(signature, leaves)
-  require every index in 0..folded.size { is_leaf_at(leaves, folded, index) }
+    are_poses_for(signature, poses)
+  require every index in 0..leaves.size { has_pose_of_leaf(poses, leaves, index) }
   require is_ruled(measured, panel.size(), rows, columns), measured.page == panel.page()
   require every index, sheet in measured.sheets {
-    is_placed(sheet.back, :back, leaves[index], panel, measured.back.corner)
+    is_placed(sheet.back, :back, poses[index], panel, measured.back.corner)
   }
 
   require is_book_for(book, panel.setup, panel.deepest)
 
-  claim rules.lines_up(measured, panel.spine, folded, panel.setup, book)
+  claim rules.lines_up(measured, panel.spine, leaves, panel.setup, book)
 
   prove every sheet in measured.sheets { has_shape(sheet.back, rows, columns) }
-  prove every index, (sheet, layer) in folded {
+  prove every index, (sheet, layer) in leaves {
     rules.is_measured(sheet, layer, measured)
       and rules.leaf_lines_up(
         measured,
         panel.spine,
         sheet,
         layer,
-        min(index, folded.size - 1 - index),
+        min(index, leaves.size - 1 - index),
         panel.setup,
         book,
       )
   } by {
-    one_leaf_lines_up(measured, sheet, layer, leaves[sheet], panel, book, rows, columns)
+    one_leaf_lines_up(measured, sheet, layer, poses[sheet], panel, book, rows, columns)
   }
 }
 
