@@ -126,20 +126,27 @@ pub fn measure(verified: Verified, setup: Setup) -> Measurements {
 }
 
 fn trimmed_book(setup: Setup, deepest: Depth) -> Extent {
-  creep = distance(setup.thickness) * deepest
-  Extent { width: distance(setup.page.width) + creep, height: distance(setup.page.height) }
+  Extent {
+    width: distance(setup.page.width) + creep(setup, deepest),
+    height: distance(setup.page.height),
+  }
 }
+
+// How far the book's deepest leaf is pushed out by the leaves around it.
+fn creep(setup: Setup, deepest: Depth) -> Distance { distance(setup.thickness) * deepest }
 
 // How many leaves lie between a leaf and the nearer end of its signature. It's below the
 // signature's size, which is a Count.
 type Depth = Int where 0 <= it < 1 << 48
 
 // A signature's deepest leaves are the two in its middle.
+fn middle_depth(scheme: Scheme) -> Depth { (scheme.size / 2 - 1) / 2 }
+
 fn greatest_depth(signatures: [Signature]) -> Depth {
   proved require signatures.size > 0
-  claim every signature in signatures { signature.scheme.size / 2 <= 2 * result + 2 }
+  claim every signature in signatures { middle_depth(signature.scheme) <= result }
 
-  depths = signatures.map(signature => (signature.scheme.size / 2 - 1) / 2)
+  depths = signatures.map(signature => middle_depth(signature.scheme))
   depths.max() else panic("a verified plan has a signature")
 }
 
@@ -150,7 +157,7 @@ fn measure_signature(
   deepest: Depth,
 ) -> MeasuredSignature {
   proved require signature.has_right_shape()
-  proved require signature.scheme.size / 2 <= 2 * deepest + 2
+  proved require middle_depth(signature.scheme) <= deepest
   claim if setup.paper is none { succeeds }
   claim if succeeds { rules.has_slots_of(signature, result) }
   claim if succeeds { rules.is_on_paper(result, setup) }
@@ -309,12 +316,10 @@ fn measure_side(
 // folded signature lies on the table.
 type Panel { setup: Setup, deepest: Depth, spine: Edge }
 
-fn Panel.creep(self) -> Distance { distance(@setup.thickness) * @deepest }
-
 fn Panel.size(self) -> Extent {
   Setup { page, trim, .. } = @setup
   @turned(
-    width: @creep() + distance(page.width) + distance(trim.fore_edge),
+    width: creep(@setup, @deepest) + distance(page.width) + distance(trim.fore_edge),
     height: distance(trim.head) + distance(page.height) + distance(trim.foot),
   )
 }
@@ -337,7 +342,7 @@ fn Panel.turned(self, width: Distance, height: Distance) -> Extent {
 fn Panel.margins_when_folded(self, depth: Depth) -> (Distance, Distance) {
   trim = @setup.trim
   pushed_out = distance(@setup.thickness) * depth
-  gap = @creep() - pushed_out
+  gap = creep(@setup, @deepest) - pushed_out
   fore_edge = distance(trim.fore_edge) + pushed_out
   match @spine {
     :left => (gap, distance(trim.head))

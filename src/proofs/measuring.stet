@@ -8,7 +8,7 @@ spec fn has_shape<T: Exact>(grid: [List<T>], rows: Int, columns: Int) -> Bool {
 spec fn are_poses_for(signature: Signature, poses: [List<List<Pose>>]) -> Bool {
   poses.size == signature.sheets.size and every sheet in poses {
     has_shape(sheet, signature.scheme.rows, signature.scheme.columns) and every row in sheet {
-      every pose in row { 0 <= pose.depth <= (signature.scheme.size / 2 - 1) / 2 }
+      every pose in row { 0 <= pose.depth <= middle_depth(signature.scheme) }
     }
   }
 }
@@ -146,7 +146,7 @@ proof fn sheets_keep_rules(
     measured.back.corner, measured.front.corner, measured.sheet.width, paper_width,
   )
   require signature.has_right_shape(), rules.has_slots_of(signature, measured)
-  require are_poses_for(signature, poses), signature.scheme.size / 2 <= 2 * panel.deepest + 2
+  require are_poses_for(signature, poses), middle_depth(signature.scheme) <= panel.deepest
   require is_ruled(measured, panel.size(), rows, columns), measured.page == panel.page()
   require every index, sheet in measured.sheets {
     is_placed(sheet.front, :front, poses[index], panel, measured.front.corner)
