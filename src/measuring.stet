@@ -158,28 +158,19 @@ fn measure_signature(
 ) -> MeasuredSignature {
   proved require signature.has_right_shape()
   proved require middle_depth(signature.scheme) <= deepest
+  spec leaves = bindery.leaves_of(signature)
+  spec book = trimmed_book(setup, deepest)
   claim if setup.paper is none { succeeds }
-  claim if succeeds { rules.has_slots_of(signature, result) }
-  claim if succeeds { rules.is_on_paper(result, setup) }
-  claim if succeeds { rules.keeps_off_strip(result, setup) }
-  claim if succeeds { rules.is_where_asked(result, setup) }
-  claim if succeeds { rules.keeps_pages_clear(result) }
-  claim if succeeds { rules.is_back_to_back(result, setup) }
-  claim if succeeds {
-    rules.lines_up(
-      result,
-      signature.scheme.spine(),
-      bindery.leaves_of(signature),
-      setup,
-      trimmed_book(setup, deepest),
-    )
-  }
+  claim if succeeds { keeps_every_rule(result, signature, leaves, setup, book) }
 
+  // A sheet is as large as its panels together, and has to fit the paper.
   scheme = signature.scheme
   panel = Panel { setup, deepest, spine: scheme.spine() }
   Extent { width, height } = panel.size()
   sheet = Extent { width: width * scheme.columns, height: height * scheme.rows }
   (front, back) = corners_on_paper(sheet, first_sheet, setup)
+
+  // Where a page lies in its panel depends on how that panel is folded.
   poses = poses_of(signature)
   measured = MeasuredSignature {
     sheet,
@@ -193,14 +184,7 @@ fn measure_signature(
   }
 
   proof sheets_keep_rules(signature, measured, poses, panel)
-  proof leaves_line_up(
-    signature,
-    measured,
-    bindery.leaves_of(signature),
-    poses,
-    panel,
-    trimmed_book(setup, deepest),
-  )
+  proof leaves_line_up(signature, measured, leaves, poses, panel, book)
   measured
 }
 

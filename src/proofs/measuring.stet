@@ -1,6 +1,23 @@
 // Why the measurements keep their rules.
 part of measuring
 
+// All that `measure` claims of one signature.
+spec fn keeps_every_rule(
+  measured: MeasuredSignature,
+  signature: Signature,
+  leaves: [(Int, Layer)],
+  setup: Setup,
+  book: Extent,
+) -> Bool {
+  rules.has_slots_of(signature, measured)
+    and rules.is_on_paper(measured, setup)
+    and rules.keeps_off_strip(measured, setup)
+    and rules.is_where_asked(measured, setup)
+    and rules.keeps_pages_clear(measured)
+    and rules.is_back_to_back(measured, setup)
+    and rules.lines_up(measured, signature.scheme.spine(), leaves, setup, book)
+}
+
 spec fn has_shape<T: Exact>(grid: [List<T>], rows: Int, columns: Int) -> Bool {
   grid.size == rows and every row in grid { row.size == columns }
 }
