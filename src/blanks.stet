@@ -1,7 +1,7 @@
 // Shares a book's spare positions among the places where the binder allows blanks.
 part proofs/blanks
 
-import ./books { Allowance, Book }
+import ./books { Allowance, Book, is_on_own_side }
 import ./counts { Count }
 
 pub data TooManyBlanks { spare: Int, allowed: Int }
@@ -21,8 +21,6 @@ pub fn pad(book: Book, spare: Size) -> List<Count?> {
   }
 
   claim if fails TooManyBlanks(e) { e.spare == spare and e.allowed == book.total_of_maximums() }
-
-  // A page is on its own side unless no sharing could keep every page up to it on theirs.
   claim if succeeds { keeps_sides_if_possible(result, book, spare) }
 
   blanks_after = share_out(book, spare)
@@ -42,9 +40,11 @@ pub fn pad(book: Book, spare: Size) -> List<Count?> {
   pages
 }
 
+// A page is on its own side unless no sharing of the blanks could keep every page up to it on
+// theirs.
 pub spec fn keeps_sides_if_possible(pages: [Count?], book: Book, spare: Int) -> Bool {
   every index, page in pages {
-    if page is some(number) and book.can_keep_sides(spare, number) { index % 2 != number % 2 }
+    if page is some(number) and book.can_keep_sides(spare, number) { is_on_own_side(number, index) }
   }
 }
 

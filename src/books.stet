@@ -3,7 +3,7 @@ import ./counts { Count, parse_count }
 
 pub type Place = front | after(page: Count) | back
 
-// Every place is a gap after some page. The front is after page 0.
+// Every place comes after some page. The front is after page 0.
 pub fn Place.after_page(self, page_count: Int) -> Int {
   match self {
     :front => 0
@@ -102,6 +102,11 @@ pub spec fn Book.has_room_for(self, blanks: Int) -> Bool {
 pub spec fn Book.total_of_maximums(self) -> Int {
   @allowances.sum(allowance => allowance.maximum else 0)
 }
+
+// Whether a page is on its own side if it's the book's face at this index, counting from 0. The
+// first face is on the right, and they alternate from there. An odd page belongs on the right, and
+// an even one on the left.
+pub spec fn is_on_own_side(page: Int, index: Int) -> Bool { (index % 2 == 0) == (page % 2 == 1) }
 
 // Whether the places could take this many blanks, and leave the pages up to that one on their own
 // sides. Each place before that page has to take an even number.

@@ -137,16 +137,11 @@ spec fn names_one_scheme_each(sizes: [Count], offered: [Scheme]) -> Bool {
     and every size in sizes { sizes_of(offered).has(size) }
 }
 
-// A page is on its own side unless no sharing of the blanks could keep every page up to it on
-// theirs.
+// What `blanks.pad` claims of its pages, said of the simulated book.
 pub spec fn keeps_sides_if_possible(verified: Verified) -> Bool {
   book = verified.plan.book
-  every index, face in verified.faces {
-    if face.slot is :page(number, _)
-        and book.can_keep_sides(verified.faces.size - book.page_count, number) {
-      index % 2 != number % 2
-    }
-  }
+  pages = verified.faces.map(face => face.slot.page_number())
+  blanks.keeps_sides_if_possible(pages, book, pages.size - book.page_count)
 }
 
 pub spec fn uses_only(plan: Plan, offered: [Scheme]) -> Bool {

@@ -2,7 +2,7 @@
 part proofs/verification
 
 import ./bindery { Face }
-import ./books { Book }
+import ./books { Book, is_on_own_side }
 import ./counts { Count }
 import ./plans { Plan, Position, Rotation, Signature }
 
@@ -121,13 +121,10 @@ spec fn belongs_at(book: Book, faces: [Face], index: Int) -> Bool {
   }
 }
 
-// The first face is on the right, and they alternate from there. Up to and including that page, odd
-// pages are on the right and even ones are on the left.
+// Each page is on its own side, up to and including that one.
 pub spec fn keeps_sides(faces: [Face], last_page: Int) -> Bool {
   every index, face in faces {
-    if face.slot is :page(number, _) and number <= last_page {
-      (index % 2 == 0) == (number % 2 == 1)
-    }
+    if face.slot is :page(number, _) and number <= last_page { is_on_own_side(number, index) }
   }
 }
 
