@@ -62,59 +62,94 @@ fn share_out(book: Book, spare: Size) -> Map<Int, Int> {
 
   claim if fails TooManyBlanks(e) { e.spare == spare and e.allowed == book.total_of_maximums() }
 
-  var blanks_after = Map<Int, Int>(), left: Int = spare
-  in_order = book.allowances.sorted_by(each => gap(each, book))
-
-  // Blanks go in pairs first, since a pair leaves each later page on its own side of the leaf. If
-  // one will be left over, the last place in the book keeps room for it.
-  for index, allowance in book.allowances {
-    invariant left >= 0 and blanks_after.values().sum() + left == spare
-    invariant is_share(blanks_after, book, index)
-    invariant left % 2 == spare % 2 and every _, blanks in blanks_after { blanks % 2 == 0 }
-    invariant every each in book.allowances[..index] {
-      if in_order.last() == each and spare % 2 == 1 { not is_within(0, each, blanks_after, book) }
-    }
-
-    invariant left < 2 or every each in book.allowances[..index] {
-      is_within(if in_order.last() == each { 1 + spare % 2 } else { 1 }, each, blanks_after, book)
-    }
-
-    reserved = if in_order.last() == allowance { spare % 2 } else { 0 }
-    blanks = min(left, (allowance.maximum else left) - reserved) / 2 * 2
-    blanks_after[gap(allowance, book)] = blanks
-    left -= blanks
-  }
-
-  // A single blank moves each later page to the other side, so the rest go as late as they can.
-  spec left_by_pairs = left
-  spec pairs = blanks_after
-  for index, allowance in reverse in_order {
-    invariant 0 <= left <= left_by_pairs and blanks_after.values().sum() + left == spare
-    invariant is_share(blanks_after, book, book.allowances.size)
-    invariant every each in in_order[..index] {
-      share_of(each, blanks_after, book) == share_of(each, pairs, book)
-    }
-
-    invariant if index == in_order.size { left == left_by_pairs }
-    invariant if index < in_order.size and left_by_pairs < 2 { left == 0 }
-    invariant if index < in_order.size and left_by_pairs >= 2 {
-      every each in book.allowances { has_all_its_pairs(each, blanks_after, book) }
-    }
-
-    invariant is_odd_only_if_forced(blanks_after, book, spare)
-    invariant left == 0
-      or every each in in_order[index..] { is_within(0, each, blanks_after, book) }
-
-    edit blanks = blanks_after.get(gap(allowance, book)) else panic("every place has its pairs")
-    more = if allowance.maximum is some(maximum) { min(left, maximum - blanks) } else { left }
-    blanks += more
-    left -= more
-  }
-
-  prove left == 0 or every each in book.allowances { is_within(0, each, blanks_after, book) }
+  in_order = book.allowances.sorted_by(each => after_page(each, book))
+  var blanks_after = Map<Int, Int>()
+  unpaired = give_pairs(edit blanks_after, book, in_order.last(), spare)
+  left = give_singles(edit blanks_after, book, in_order, unpaired)
   proof share_is_within_total(blanks_after, book, book.allowances.size)
   if left > 0 { fail TooManyBlanks { spare, allowed: spare - left } }
   blanks_after
 }
 
-fn gap(allowance: Allowance, book: Book) -> Int { allowance.place.after_page(book.page_count) }
+// Blanks go in pairs first, since a pair leaves each later page on its own side. The places are
+// filled as they're listed, but if one blank will be left over, the `last` in the book keeps room
+// for it. Returns how many blanks are left.
+fn give_pairs(edit blanks_after: Map<Int, Int>, book: Book, last: Allowance?, spare: Size) -> Int {
+  proved require blanks_after.size == 0
+  claim result >= 0 and blanks_after.values().sum() + result == spare
+  claim is_share(blanks_after, book, book.allowances.size)
+  claim result % 2 == spare % 2 and has_only_pairs(blanks_after)
+  claim are_paired_up(book.allowances, last, result, blanks_after, book)
+
+  var left: Int = spare
+  for index, allowance in book.allowances {
+    // The claims above hold of the places so far.
+    invariant left >= 0 and blanks_after.values().sum() + left == spare
+    invariant is_share(blanks_after, book, index)
+    invariant left % 2 == spare % 2 and has_only_pairs(blanks_after)
+    invariant are_paired_up(book.allowances[..index], last, left, blanks_after, book)
+
+    reserved = if last == allowance { spare % 2 } else { 0 }
+    blanks = min(left, (allowance.maximum else left) - reserved) / 2 * 2
+    blanks_after[after_page(allowance, book)] = blanks
+    left -= blanks
+  }
+
+  left
+}
+
+// A single blank moves each later page to the other side, so the rest go as late as they can.
+// `in_order` has the places from the front of the book to the back. Returns how many blanks are
+// left, which is 0 unless every place is full.
+fn give_singles(
+  edit blanks_after: Map<Int, Int>,
+  book: Book,
+  in_order: [Allowance],
+  unpaired: Int,
+) -> Int {
+  // This is how `give_pairs` leaves things.
+  proved require is_in_book_order(in_order, book), unpaired >= 0
+  proved require is_share(blanks_after, book, book.allowances.size), has_only_pairs(blanks_after)
+  proved require are_paired_up(book.allowances, in_order.last(), unpaired, blanks_after, book)
+
+  spec spare = (old blanks_after).values().sum() + unpaired
+  claim result >= 0 and blanks_after.values().sum() + result == spare
+  claim is_share(blanks_after, book, book.allowances.size)
+  claim is_odd_only_if_forced(blanks_after, book, unpaired)
+  claim result == 0 or every each in book.allowances { is_full(each, blanks_after, book) }
+
+  var left = unpaired
+  for index, allowance in reverse in_order {
+    // The claims above hold of the places so far.
+    invariant 0 <= left <= unpaired and blanks_after.values().sum() + left == spare
+    invariant is_share(blanks_after, book, book.allowances.size)
+    invariant is_odd_only_if_forced(blanks_after, book, unpaired)
+    invariant left == 0 or every each in in_order[index..] { is_full(each, blanks_after, book) }
+
+    // The earlier places still have just their pairs.
+    invariant every each in in_order[..index] {
+      share_of(each, blanks_after, book) == share_of(each, old blanks_after, book)
+    }
+
+    // A lone blank goes straight into the room that the last place kept for it.
+    invariant if index == in_order.size { left == unpaired }
+    invariant if index < in_order.size and unpaired < 2 { left == 0 }
+
+    // If there were more, then once the last place has had its turn, none is short of a pair.
+    invariant if index < in_order.size and unpaired >= 2 {
+      every each in book.allowances { has_all_its_pairs(each, blanks_after, book) }
+    }
+
+    edit blanks =
+      blanks_after.get(after_page(allowance, book)) else panic("every place has its pairs")
+    more = if allowance.maximum is some(maximum) { min(left, maximum - blanks) } else { left }
+    blanks += more
+    left -= more
+  }
+
+  left
+}
+
+fn after_page(allowance: Allowance, book: Book) -> Int {
+  allowance.place.after_page(book.page_count)
+}
