@@ -2,6 +2,7 @@
 part proofs/folding
 
 import ./counts { Count }
+import ./plans { has_shape }
 import ./schemes { Fold, Scheme, span_before }
 
 // One page-sized piece of the sheet.

@@ -10,7 +10,7 @@ import ./bindery
 import ./folding { Layer }
 import ./lengths { Dimensions, Distance, Grip, Length, Trim, distance }
 import ./measured_rules as rules
-import ./plans { Grid, Side, Signature, Slot, sheets_in }
+import ./plans { Grid, Side, Signature, Slot, has_shape, sheets_in }
 import ./schemes { Edge, Scheme }
 import ./verification { Verified }
 

@@ -71,5 +71,9 @@ pub spec fn Signature.has_right_shape(self) -> Bool {
 }
 
 pub spec fn is_grid_for(grid: Grid, scheme: Scheme) -> Bool {
-  grid.size == scheme.rows and every row in grid { row.size == scheme.columns }
+  has_shape(grid, scheme.rows, scheme.columns)
+}
+
+pub spec fn has_shape<T: Exact>(grid: [List<T>], rows: Int, columns: Int) -> Bool {
+  grid.size == rows and every row in grid { row.size == columns }
 }

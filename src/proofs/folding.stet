@@ -1,10 +1,6 @@
 // Why folding keeps every piece of the sheet.
 part of folding
 
-spec fn has_shape(piles: [List<Pile>], rows: Int, columns: Int) -> Bool {
-  piles.size == rows and every strip in piles { strip.size == columns }
-}
-
 spec fn flap_width(fold: Fold, span: Int) -> Int { fold.width else (span / 2) }
 
 proof fn flat_has_each_piece(piles: [List<Pile>], columns: Int, piece: Piece, rows: Int) {

@@ -18,10 +18,6 @@ spec fn keeps_every_rule(
     and rules.lines_up(measured, signature.scheme.spine(), leaves, setup, book)
 }
 
-spec fn has_shape<T: Exact>(grid: [List<T>], rows: Int, columns: Int) -> Bool {
-  grid.size == rows and every row in grid { row.size == columns }
-}
-
 spec fn are_poses_for(signature: Signature, poses: [List<List<Pose>>]) -> Bool {
   poses.size == signature.sheets.size and every sheet in poses {
     has_shape(sheet, signature.scheme.rows, signature.scheme.columns) and every row in sheet {
