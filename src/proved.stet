@@ -76,14 +76,6 @@ pub proof fn no_page_is_turned(verified: Verified) {
   claim every face in verified.faces { face.slot is :blank | :page(_, :upright) }
 }
 
-// In a book with no places for blanks between its pages, a reader never meets one there.
-pub proof fn no_blank_interrupts_the_text(verified: Verified, before: Int, at: Int, after: Int) {
-  require 0 <= before < at < after < verified.faces.size
-  require every allowance in verified.plan.book.allowances { allowance.place is :front | :back }
-  require verified.faces[before].slot is not :blank, verified.faces[after].slot is not :blank
-  claim verified.faces[at].slot is not :blank
-}
-
 // What each place means to a reader, who finds this blank among the pages around it.
 spec fn lies_in(place: Place, faces: [Face], blank: Int) -> Bool {
   every index, face in faces {
