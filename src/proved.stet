@@ -1,4 +1,6 @@
 // What a reader can count on in any verified book, worded without the rule that `verify` applies.
+// After that comes what a binder can count on from the planner: no plan made by hand passes where
+// it refuses, or keeps the pages on their own sides for longer.
 import ./bindery { Face }
 import ./books { Allowance, Book, Place }
 import ./counts { Count }
@@ -102,6 +104,8 @@ pub proof fn every_blank_is_in_a_named_place(verified: Verified, blank: Int) {
     }
   }
 }
+
+// The rest of this file is about the planner.
 
 // If the planner refuses a book, then no plan from the same schemes passes, even one made by hand.
 pub proof fn a_refused_book_has_no_plan(verified: Verified, offered: [Scheme]) {

@@ -1,4 +1,5 @@
-// Why the blanks add up.
+// Why the blanks add up, and why they leave the pages on their own sides for as long as any sharing
+// could.
 part of blanks
 
 // The map has an entry for each of the first `count` places, in order, and within its maximum.

@@ -1,4 +1,6 @@
-// Why the check passes no more blanks than the planner would have found room for.
+// Why a book that passes the check does no better than the planner would have. It has no more
+// blanks than `Book.has_room_for` allows, and keeps its pages on their own sides no further than
+// `Book.can_keep_sides` allows.
 part of verification
 
 pub proof fn blanks_fit(verified: Verified) {
