@@ -1,17 +1,28 @@
 # impose
 
-A library for bookbinders, with a small command, that decides where each page of a book goes on the
-flat sheets. It mixes thick and thin signatures, and marks spare positions as blanks. Before it
-returns a plan, it folds the sheets in simulation and reads the trimmed book from front to back. It
-then gives each page's place in millimetres, allowing for trim and creep.
+A book is printed on large sheets, with several pages on each side. The sheets are folded into bundles
+called signatures, which are stacked, sewn and trimmed to make the book. A signature is one folded
+sheet, or several that lie one inside another, and its size is the number of pages that it holds.
 
-## The command
+This program decides where each page goes on the flat sheets, and which way up, so that the finished
+book reads in order. Printers call that job imposition. The program is a library for bookbinders, with
+a small command that drives it. It can mix thick and thin signatures, and it marks each spare position
+as a blank.
+
+Before it gives you a plan, it folds the sheets in simulation and reads the trimmed book from front to
+back. [How sure it is](#how-sure-it-is) says what is proved and what is only tested.
+
+## Plan a book, check it and measure it
+
+The examples on this page run in order. First build the command, from the top of the project:
 
     stet build && cp tmp/main tmp/impose && cd tmp
-    ./impose plan 11 -s 8=top,left -s 4=left > book.plan
 
-That plans 11 pages in signatures of 8 and 4. The plan draws each side of each sheet:
+**Plan the book.** This one has 11 pages. It may use signatures of 8 pages, folded from the top and
+then from the left, and signatures of 4, folded from the left. The plan draws each side of each sheet:
 
+    $ ./impose plan 11 -s 8=top,left -s 4=left > book.plan
+    $ cat book.plan
     # ^ > v < point to the head of each page. Turn a sheet left to right to see its back.
     # Fold it with its back up. Nest a signature's sheets with the first outermost.
     pages 11
@@ -31,7 +42,8 @@ That plans 11 pages in signatures of 8 and 4. The plan draws each side of each s
     sheet 2 back
         10^    11^
 
-You can edit it, and check it again:
+**Check it.** A plan is plain text, so you can edit it and have it folded in simulation again. The
+second command here turns page 4 around on its way to the check:
 
     $ ./impose check book.plan
     ok: 11 pages in order and upright, 1 blank (allowed: back), 2 signatures
@@ -41,6 +53,26 @@ You can edit it, and check it again:
 An edited plan is held to the page count, places for blanks and folds that it states itself. So it
 still passes if you blank its last page and lower its `pages` line too. The summary from `check`
 repeats the count and the places, but `measure` prints no summary.
+
+**Measure it.** `measure` checks the plan just as `check` does, and then gives each page's place in
+millimetres. It allows for the trim, which is cut from the book's edges, and for creep, which is how
+far folding pushes out a signature's inner leaves. It prints the trimmed book's size, and then each
+side's sheet, creases and positions, row by row:
+
+    $ ./impose measure book.plan --page 100x150 --trim 4,5,6 --thickness 0.1
+    book width 100.1 height 150
+    sheet 1 front left 0 top 0 width 210.2 height 320
+    crease left 105.1
+    crease top 160
+    page 5 left 5.1 top 6 rotation 180
+    page 4 left 105.1 top 6 rotation 180
+    page 8 left 5 top 164 rotation 0
+    page 1 left 105.2 top 164 rotation 0
+    ...
+
+## Choosing signatures and blanks
+
+`plan` takes the number of pages, and these options.
 
 | Option | What it does |
 |-|-|
@@ -56,8 +88,10 @@ the places in the order that you list them.
 A plan isn't rejected for its sides. If one passes with a page on the wrong side, every command names
 the first such page on standard error, and its output and exit code are the same as ever:
 
-    $ ./impose plan 3 -s 4=left --blanks front > book.plan
+    $ ./impose plan 3 -s 4=left --blanks front > short.plan
     impose: warning: page 1 comes out on the left
+
+## Exit codes
 
 The exit code is 1 for a rejected plan, 2 for input that can't be read or a request that can't be
 met, and 3 if some of the output was lost, as on a full disk or in a pipe whose reader stops
@@ -65,22 +99,8 @@ early, such as `| head`.
 
 ## Measuring the sheets
 
-`measure` checks a plan just as `check` does, and then prints the trimmed book's size, and each side's
-sheet, creases and positions, row by row:
-
-    $ ./impose measure book.plan --page 100x150 --trim 4,5,6 --thickness 0.1
-    book width 100.1 height 150
-    sheet 1 front left 0 top 0 width 210.2 height 320
-    crease left 105.1
-    crease top 160
-    page 5 left 5.1 top 6 rotation 180
-    page 4 left 105.1 top 6 rotation 180
-    page 8 left 5 top 164 rotation 0
-    page 1 left 105.2 top 164 rotation 0
-    ...
-
-`left` and `top` run from the paper's top left corner, on the side that you're looking at, to the top
-left of the space covered, however the page is turned.
+In what `measure` prints, `left` and `top` run from the paper's top left corner, on the side that
+you're looking at, to the top left of the space covered, however the page is turned.
 
 | Option | What it gives |
 |-|-|
@@ -127,7 +147,7 @@ on top.
 ## The library
 
 Copy src/ into your project without main.stet, main.tests and command_tests/. The library does no
-input or output. From a file beside its modules:
+input or output. This example uses it from a file beside its modules:
 
 ```stet
 import ./books { Allowance, Book }
@@ -171,11 +191,23 @@ A signature's `front` and `back` give its sheets' corner and creases on each sid
 a `paper` may also have a `grip`, such as `Grip { edge: :bottom, length: 15 }` from `lengths`. Making
 one with a grip and no paper panics.
 
+A module's tests are beside it, and the command's are in src/main.tests and src/command_tests/. The
+longer proofs are in src/proofs/. To check them all, run `stet prove --thorough` and then
+`stet test --thorough --scripts` from the top of the project.
+
 ## How sure it is
+
+In short, every plan is folded in simulation before you get it, and it's proved that a plan which
+passes has each page exactly once, in order and upright, with blanks only where you allow them. It's
+also proved that the planner picks the mix with the fewest blanks, and that measured pages stay on
+their sheets, lie back to back and line up when folded. The planner's layout isn't proved, but is
+checked on every call.
 
 The proofs are about plans and numbers inside the program. That those are read and printed correctly
 is only tested. So is the simulation's likeness to real paper, which every rule about the folded book
 relies on.
+
+### In detail
 
 **Checked on every call.** Every plan, new or edited, goes through the simulation. That's the only way
 to get a `Verified`. The planner's layout isn't proved: if it ever failed the check, the planner would
@@ -234,22 +266,23 @@ src/measured_rules.stet. They take the paper to be turned from left to right bet
   tested.
 - No plan or lengths can crash the measuring or overflow a number, short of running out of memory.
 
-**Only tested.**
-- That the simulation puts the faces in the order that paper does, and turns them as paper does. It's
+**Only tested.** Tests check each of these, and no proof does.
+- The simulation puts the faces in the order that paper does, and turns them as paper does. It's
   compared with traditional impositions, and with a separate model that folds, nests and gathers paper
   in three dimensions, on generated books with up to six folds and three sheets to a signature.
-- That folds are refused exactly when trimming would cut a leaf loose, by the same model.
-- That the planner's layout always passes the check and follows the sharing, so that it doesn't panic.
-- Which of several equally good mixes wins, and which of several equally good sharings of the blanks.
+- Folds are refused exactly when trimming would cut a leaf loose in that same model.
+- The planner's layout always passes the check and follows the sharing, so that it doesn't panic.
+- Thicker signatures win a tie between mixes, and the place listed first wins one between sharings.
   The sharing is compared with the best of all that are possible, on small and generated books.
-- That a rejection names the first mistake, and its position.
-- All text: reading options and plans, drawing the sheets, and printing the list. On generated books,
-  sheets that are printed from the list are folded by the paper model, and the drawing is compared with
-  the list.
-- That the creep is no more than the deepest leaf needs, and that the head trim is at the end of the
-  page that its rotation points to. Also which sheet a refusal names, and the size that it asks for. On
+- A rejection names the first mistake, and its position.
+- Options and plans are read correctly, and the sheets and the list are printed correctly. On generated
+  books, sheets that are printed from the list are folded by the paper model, and the drawing is
+  compared with the list.
+- The creep is no more than the deepest leaf needs, and the head trim is at the end of the page that its
+  rotation points to. A refusal names the first sheet that doesn't fit, and the size that it needs. On
   generated plans, the command's whole output is compared with a model that measures by hand, and the
   measured pages are folded by the paper model.
-- Reading lengths and grips, converting them to `Distance`s, and printing the measurements.
-- That the command hands the planner the request that was typed, on generated requests.
-- The other exit codes, and the command on books of up to a million pages.
+- Lengths and grips are read and converted to `Distance`s correctly, and the measurements are printed
+  correctly.
+- The command hands the planner the request that was typed. This is tried on generated requests.
+- The other exit codes are as given above, and the command handles books of up to a million pages.
