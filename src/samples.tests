@@ -124,14 +124,15 @@ pub fn any_book() -> Book {
 // any order, and most have a maximum.
 pub fn any_strict_book() -> Book {
   page_count = 1 + Sim.below(60)
-  gaps = List.filled_by(Sim.below(6), _ => sim.one_of([0, page_count, Sim.below(page_count + 1)]))
-  allowances = Set.of(gaps).map(gap => {
-    place: Place = if gap == 0 {
+  after_pages =
+    List.filled_by(Sim.below(6), _ => sim.one_of([0, page_count, Sim.below(page_count + 1)]))
+  allowances = Set.of(after_pages).map(after_page => {
+    place: Place = if after_page == 0 {
       :front
-    } else if gap == page_count and Sim.below(2) == 0 {
+    } else if after_page == page_count and Sim.below(2) == 0 {
       :back
     } else {
-      :after(gap)
+      :after(after_page)
     }
 
     Allowance { place, maximum: Count.of(Sim.below(8)) }
